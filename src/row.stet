@@ -1,0 +1,22 @@
+// The row as it's wired: racks, their servers, and what those draw from each phase.
+
+// Currents are exact to the milliamp, so a load that's right at a limit is never misjudged.
+pub type Amps = Decimal(3)
+
+// A current that the operator gives. The bound is far above any breaker, and keeps sums exact.
+pub type Reading = Amps where 0 <= it <= 1_000_000, "has to be from 0 to 1,000,000 amps"
+
+pub table Phase | label: Str {
+  a             | "A"
+  b             | "B"
+  c             | "C"
+}
+
+pub data Server { name: Text, draw: Reading, phase: Phase, is_fixed: Bool }
+pub data Rack { name: Text, servers: List<Server> }
+
+pub fn Rack.draw_on(self, phase: Phase) -> Amps {
+  @servers.sum(server => if server.phase == phase { server.draw } else { Amps(0) })
+}
+
+pub fn draw_on(racks: [Rack], phase: Phase) -> Amps { racks.sum(rack => rack.draw_on(phase)) }
