@@ -20,3 +20,8 @@ pub fn Rack.draw_on(self, phase: Phase) -> Amps {
 }
 
 pub fn draw_on(racks: [Rack], phase: Phase) -> Amps { racks.sum(rack => rack.draw_on(phase)) }
+
+// A phase for each of a rack's servers, in the rack's order.
+pub type Wiring = List<Phase>
+
+pub fn Rack.wiring(self) -> Wiring { @servers.map(server => server.phase) }

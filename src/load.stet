@@ -1,0 +1,35 @@
+// Three-phase loads as vectors, for the searches to add up and compare.
+import ./row { Amps, Phase, Rack }
+
+// Each field is a whole number of milliamps, which a float adds and subtracts without rounding.
+pub data Load { a: F64 = 0, b: F64 = 0, c: F64 = 0 }
+pub Load is vector
+
+pub fn milliamps(amps: Amps) -> F64 { F64(amps.units) }
+
+pub fn Load.on(phase: Phase, amps: Amps) -> Load {
+  match phase {
+    :a => Load { a: milliamps(amps) }
+    :b => Load { b: milliamps(amps) }
+    :c => Load { c: milliamps(amps) }
+  }
+}
+
+pub fn Load.of_rack(rack: Rack) -> Load {
+  var load = Load {}
+  for server in rack.servers { load += Load.on(server.phase, server.draw) }
+  load
+}
+
+pub fn Load.heaviest(self) -> F64 { max(@a, max(@b, @c)) }
+pub fn Load.lightest(self) -> F64 { min(@a, min(@b, @c)) }
+pub fn Load.spread(self) -> F64 { @heaviest() - @lightest() }
+
+// The differences between each phase and the next.
+pub fn Load.gaps(self) -> Load { self - Load { a: @b, b: @c, c: @a } }
+
+test "tenths of an amp add up exactly" {
+  load = Load.on(:b, 0.1) + Load.on(:b, 0.2) + Load.on(:c, 0.05)
+  expect load.heaviest() == milliamps(0.3) and load.spread() == milliamps(0.3)
+  expect load.gaps() == Load { a: -300, b: 250, c: 50 }
+}

@@ -1,0 +1,67 @@
+import random
+import ./samples {
+  Sample, SmallDraw, move_count, peak, rack_from, rack_of, spread, totals, wiring_of,
+}
+
+type SmallRack = List<Sample> where it.size <= 7
+
+// Every wiring that leaves the fixed servers where they are.
+fn every_wiring(rack: Rack) -> List<Wiring> {
+  var wirings: List<Wiring> = [[]]
+  for server in rack.servers {
+    var longer = List<Wiring>()
+    for wiring in wirings {
+      for phase in Phase.all {
+        if not server.is_fixed or phase == server.phase { longer.push(wiring + [phase]) }
+      }
+    }
+
+    wirings = longer
+  }
+
+  wirings
+}
+
+fn expect_best(rack: Rack, tolerance: Amps) {
+  now = totals(rack, rack.wiring())
+  harmless = every_wiring(rack).filter(wiring => {
+    after = totals(rack, wiring)
+    peak(after) <= peak(now) and spread(after) <= spread(now)
+  })
+
+  found = best_wiring(rack, Goal { tolerance }).wiring
+  expect harmless.has(found)
+  found_rank = rank(rack, found, tolerance)
+  expect harmless.all(wiring => found_rank <= rank(rack, wiring, tolerance))
+}
+
+fn rank(rack: Rack, wiring: Wiring, tolerance: Amps) -> (Int, Int) {
+  (max(spread(totals(rack, wiring)), tolerance.units), move_count(rack, wiring))
+}
+
+fn random_rack(size: Int, seed: u64) -> Rack {
+  var rng = random.new(seed), servers = ""
+  for _ in 0..size { servers.add("{Amps.units(500 + rng.below(4000))}A ") }
+  rack_of(servers)
+}
+
+test "a small rack gets the best wiring of all" (servers: SmallRack, tolerance: SmallDraw) {
+  expect_best(rack_from(servers), Amps(tolerance))
+}
+
+test "so does a rack of 12 movable servers" {
+  set_time_limit(120s)
+  expect_best(random_rack(12, 1), 0)
+}
+
+test "a rack is only moved until it's within the tolerance" {
+  rack = rack_of("2A 2A 2A! 1A 1B 1C")
+  expect best_wiring(rack, Goal { tolerance: 6 }).wiring == wiring_of("AAAABC")
+  expect best_wiring(rack, Goal { tolerance: 4 }).wiring == wiring_of("BAAABC")
+  expect best_wiring(rack, Goal {}).wiring == wiring_of("BCAABC")
+}
+
+test "a full rack that's all on one phase ends within a tenth of an amp" {
+  rack = random_rack(48, each(u64(1), u64(2), u64(3)))
+  expect spread(totals(rack, best_wiring(rack, Goal { tolerance: 0.1 }).wiring)) <= 100
+}
