@@ -28,6 +28,17 @@ pub fn Load.spread(self) -> F64 { @heaviest() - @lightest() }
 // The differences between each phase and the next.
 pub fn Load.gaps(self) -> Load { self - Load { a: @b, b: @c, c: @a } }
 
+// The five other ways to put these loads on the phases.
+pub fn Load.rearrangements(self) -> List<Load> {
+  [
+    Load { a: @a, b: @c, c: @b },
+    Load { a: @b, b: @a, c: @c },
+    Load { a: @b, b: @c, c: @a },
+    Load { a: @c, b: @a, c: @b },
+    Load { a: @c, b: @b, c: @a },
+  ]
+}
+
 test "tenths of an amp add up exactly" {
   load = Load.on(:b, 0.1) + Load.on(:b, 0.2) + Load.on(:c, 0.05)
   expect load.heaviest() == milliamps(0.3) and load.spread() == milliamps(0.3)

@@ -23,3 +23,13 @@ test "a file that's missing or wrong is refused" with scenarios {
     }
   })
 }
+
+test "a search reads a rack and prints its plans" with scenarios {
+  server = `{"name":"web","draw":2,"phase":"a","is_fixed":false}`
+  request = `{"tolerance":0,"rack":{"name":"r1","servers":[` + server + "]}}"
+  with_row("", () => {
+    expect run_command("search", input: request)
+      == CommandResult { stdout: `{"plans":[["a"],["b"],["c"]]}` + "\n" }
+    expect run_command("search", input: request.first_bytes(40)).exit_code == 2
+  })
+}

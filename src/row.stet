@@ -25,3 +25,9 @@ pub fn draw_on(racks: [Rack], phase: Phase) -> Amps { racks.sum(rack => rack.dra
 pub type Wiring = List<Phase>
 
 pub fn Rack.wiring(self) -> Wiring { @servers.map(server => server.phase) }
+
+// Whether the wiring gives each server exactly one phase, and leaves the fixed ones where they are.
+pub fn Rack.allows(self, wiring: Wiring) -> Bool {
+  wiring.size == @servers.size
+    and every at, server in @servers { not server.is_fixed or wiring[at] == server.phase }
+}

@@ -27,6 +27,20 @@ type Search {
   tries_left: Int = max_tries,
 }
 
+// Returns the rack's plans. The first balances it to within `tolerance` in the fewest moves, or
+// else as closely as was found. The rest are fallbacks for the merge: the closest balance, and
+// plans that leave the first one's unevenness on other phases. Without those, a row of like racks
+// would pile every rack's odd server on the same phase.
+pub fn propose(rack: Rack, tolerance: Amps) -> List<Wiring> {
+  first = best_wiring(rack, Goal { tolerance })
+  var plans: List<Wiring> = [first.wiring]
+  for shape in [Load {}].list() + first.load.rearrangements() {
+    plans.push_unique(best_wiring(rack, Goal { shape }).wiring)
+  }
+
+  plans
+}
+
 // Returns the wiring that's closest to the goal, and of those, the one with the fewest moves.
 fn best_wiring(rack: Rack, goal: Goal) -> Trial {
   var movable = List<Size>()

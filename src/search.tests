@@ -65,3 +65,25 @@ test "a full rack that's all on one phase ends within a tenth of an amp" {
   rack = random_rack(48, each(u64(1), u64(2), u64(3)))
   expect spread(totals(rack, best_wiring(rack, Goal { tolerance: 0.1 }).wiring)) <= 100
 }
+
+test "the fallbacks put a rack's odd server on each other phase" {
+  expect propose(rack_of("5A 5A 5B 5C"), 0)
+    == [wiring_of("AABC"), wiring_of("BABC"), wiring_of("CABC")]
+}
+
+test "the closest balance is a fallback when the first plan stops short of it" {
+  expect propose(rack_of("2A 2A 2A! 1A 1B 1C"), 4).first_items(2)
+    == [wiring_of("BAAABC"), wiring_of("BCAABC")]
+}
+
+test "no plan moves a fixed server or leaves its rack worse off" (
+  servers: SmallRack,
+  tolerance: SmallDraw,
+) {
+  rack = rack_from(servers)
+  now = totals(rack, rack.wiring())
+  for plan in propose(rack, Amps(tolerance)) {
+    after = totals(rack, plan)
+    expect rack.allows(plan) and peak(after) <= peak(now) and spread(after) <= spread(now)
+  }
+}
