@@ -9,7 +9,7 @@ Request is Json
 data Reply { plans: List<Wiring> }
 Reply is Json
 
-pub table Malformed | message: LogLine {
+pub table Malformed | message: Str {
   unreadable        | "it isn't a list of plans"
   no_plan           | "it has no plan"
   wrong_size        | "it doesn't give each server exactly one phase"

@@ -1,0 +1,52 @@
+// A rack together with what came of its search.
+import exec
+import ./protocol
+import ./row { Rack, Wiring }
+
+pub type Outcome =
+  | proposed(List<Wiring>)
+  | timed_out
+  | crashed(Crash)
+  | malformed(protocol.Malformed)
+
+pub type Crash = exit_code(Int) | signal(Int) | could_not_run(Text)
+
+pub Crash is Shown {
+  fn text(self) -> Text {
+    match self {
+      :exit_code(code) => "exit code {code}"
+      :signal(signal) => "signal {signal}"
+      :could_not_run(reason) => "couldn't run: {reason}"
+    }
+  }
+}
+
+pub type Searched { pub readonly rack: Rack, pub readonly outcome: Outcome }
+  claim if @outcome is :proposed(plans) {
+    plans.size > 0 and every plan in plans { @rack.allows(plan) }
+  }
+
+// Judges a search by how its process ended, and by what it printed.
+pub fn Searched.new(rack: Rack, status: exec.ExitStatus, output: [u8]) -> Searched {
+  claim result.rack == rack
+
+  // What a search printed counts for nothing unless it then exited cleanly.
+  claim if result.outcome is :proposed(_) { status is :exited(0) }
+
+  outcome: Outcome = match status {
+    :exited(0) => read_outcome(rack, output)
+    :exited(code) => :crashed(:exit_code(code))
+    :killed(signal) => :crashed(:signal(signal))
+    :timed_out => :timed_out
+    :not_runnable => :crashed(:could_not_run("it isn't a program"))
+    :failed(reason) => :crashed(:could_not_run("{reason}"))
+    :needs_terminal | :too_large | :canceled => :crashed(:could_not_run("it was stopped"))
+  }
+
+  Searched { rack, outcome }
+}
+
+fn read_outcome(rack: Rack, output: [u8]) -> Outcome {
+  plans = protocol.read_plans(output, rack) catch reason { return :malformed(reason) }
+  :proposed(plans)
+}
