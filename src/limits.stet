@@ -1,0 +1,26 @@
+// What the row's shared breaker allows.
+import ./row { Amps, Phase, Rack, Reading }
+
+// `rating` is the most that any phase may carry, and `balance` is the most that two may differ by.
+pub data Limits { rating: Reading, balance: Reading }
+
+pub fn Limits.are_met_by(self, racks: [Rack]) -> Bool {
+  a = row.draw_on(racks, :a)
+  b = row.draw_on(racks, :b)
+  c = row.draw_on(racks, :c)
+  heaviest = max(a, max(b, c))
+  heaviest <= @rating and heaviest - min(a, min(b, c)) <= @balance
+}
+
+// Each rack's share of the spread that the row can afford. If every rack's spread is within it, the
+// row meets both limits, so a search can stop there and spare the electrician more moves.
+pub fn Limits.rack_tolerance(self, racks: [Rack]) -> Amps {
+  require not racks.is_empty()
+
+  // The heaviest phase is above the average by at most two thirds of the spread.
+  headroom = Amps(@rating) * 3 - Phase.all.sum(phase => row.draw_on(racks, phase))
+  affordable = min(Amps(@balance), headroom.div(2, :down))
+
+  // A row that draws more than three phases can carry has nothing to share out.
+  max(affordable, 0).div(racks.size, :down)
+}
