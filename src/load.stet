@@ -25,6 +25,14 @@ pub fn Load.heaviest(self) -> F64 { max(@a, max(@b, @c)) }
 pub fn Load.lightest(self) -> F64 { min(@a, min(@b, @c)) }
 pub fn Load.spread(self) -> F64 { @heaviest() - @lightest() }
 
+pub fn Load.lower_of(self, other: Load) -> Load {
+  Load { a: min(@a, other.a), b: min(@b, other.b), c: min(@c, other.c) }
+}
+
+pub fn Load.higher_of(self, other: Load) -> Load {
+  Load { a: max(@a, other.a), b: max(@b, other.b), c: max(@c, other.c) }
+}
+
 // The differences between each phase and the next.
 pub fn Load.gaps(self) -> Load { self - Load { a: @b, b: @c, c: @a } }
 

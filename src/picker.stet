@@ -1,0 +1,140 @@
+// Picks one choice for each rack, so that the row's load meets the limits.
+//
+// It starts from every rack's first choice, and reconsiders one rack at a time. Combinations that
+// give the row the same load are merged, and those that can no longer meet the limits are dropped.
+// This is a subset-sum problem, so too many may still be left, and then the most promising go on.
+import ./limits { Limits }
+import ./load { Load }
+
+// How many combinations are remembered over all the racks, which bounds the time and the memory.
+const default_budget = 1_000_000
+
+// Keeping more racks' moves comes first, and then making fewer moves.
+pub data Cost { dropped_racks: Int = 0, moves: Int = 0 }
+Cost is Ordered
+
+// One way to wire a rack.
+pub data Choice { load: Load, cost: Cost }
+pub type Choices = List<Choice> where it.size > 0
+
+// `picked` has the position of each rack's choice. `impossible` means that every combination was
+// ruled out, and `gave_up` that some were never tried.
+pub type Answer = picked(List<Size>) | impossible | gave_up
+
+// `load` is the whole row's, with the racks that are still to come on their first choices. `parent`
+// is the combination in the previous round that this one extends by `choice`.
+data Combination { load: Load, cost: Cost, parent: Size, choice: Size }
+
+// The most that some racks can lower each phase, and lower and raise each gap between phases.
+data Reach { lowest: Load = Load {}, lowest_gaps: Load = Load {}, highest_gaps: Load = Load {} }
+
+pub fn pick(racks: [Choices], limits: Limits, budget: Int = default_budget) -> Answer {
+  var start = Load {}
+  for choices in racks { start += choices[0].load }
+  if excess(start, limits) == 0 { return :picked(List.filled(racks.size, 0)) }
+  if start.a + start.b + start.c > 3 * load.milliamps(limits.rating) { return :impossible }
+
+  // The racks that can change the most go first, which leaves the fine adjustments for last.
+  order =
+    List.filled_by(racks.size, at => at).sorted_by(at => reach_of(racks[at]).lowest.lightest())
+  reaches = reaches_after(order.map(at => reach_of(racks[at])))
+  width = budget.ceil_div(racks.size)
+
+  var rounds: List<List<Combination>> = [
+    [Combination { load: start, cost: Cost {}, parent: 0, choice: 0 }],
+  ]
+  var has_tried_all = true
+  for round, at in order {
+    var combinations = extend(rounds[round], racks[at], reaches[round], limits)
+    if combinations.is_empty() {
+      return if has_tried_all { :impossible } else { :gave_up }
+    }
+
+    combinations.sort_by(each => (excess(each.load, limits), each.cost, each.load.spread()))
+    if combinations.size > width { has_tried_all = false }
+    rounds.push(combinations.first_items(width))
+  }
+
+  // Nothing is within reach after the last rack, so whatever is left meets the limits.
+  :picked(trace_back(rounds, order))
+}
+
+// How far the row's load is over the limits, in milliamps.
+fn excess(row: Load, limits: Limits) -> F64 {
+  max(row.heaviest() - load.milliamps(limits.rating), 0)
+    + max(row.spread() - load.milliamps(limits.balance), 0)
+}
+
+fn reach_of(choices: Choices) -> Reach {
+  var reach = Reach {}
+  for choice in choices {
+    change = choice.load - choices[0].load
+    reach.lowest = reach.lowest.lower_of(change)
+    reach.lowest_gaps = reach.lowest_gaps.lower_of(change.gaps())
+    reach.highest_gaps = reach.highest_gaps.higher_of(change.gaps())
+  }
+
+  reach
+}
+
+// For each rack, the combined reach of those that follow it.
+fn reaches_after(racks: [Reach]) -> List<Reach> {
+  var after = List.filled(racks.size, Reach {})
+  for at in reverse 1..racks.size {
+    after[at - 1] = Reach {
+      lowest: after[at].lowest + racks[at].lowest,
+      lowest_gaps: after[at].lowest_gaps + racks[at].lowest_gaps,
+      highest_gaps: after[at].highest_gaps + racks[at].highest_gaps,
+    }
+  }
+
+  after
+}
+
+// False only if nothing within this reach can bring the row's load within the limits.
+fn Reach.may_rescue(self, row: Load, limits: Limits) -> Bool {
+  balance = load.milliamps(limits.balance)
+  (row + @lowest).heaviest() <= load.milliamps(limits.rating)
+    and (row.gaps() + @lowest_gaps).heaviest() <= balance
+    and (row.gaps() + @highest_gaps).lightest() >= -balance
+}
+
+// Tries each of a rack's choices in each combination, and keeps the cheapest way to each load.
+fn extend(
+  earlier: [Combination],
+  choices: Choices,
+  reach: Reach,
+  limits: Limits,
+) -> List<Combination> {
+  // The row's total never changes, so two phases are enough to tell loads apart.
+  var cheapest = Map<(u64, u64), Combination>()
+  for parent, before in earlier {
+    for position, choice in choices {
+      row = before.load - choices[0].load + choice.load
+      if not reach.may_rescue(row, limits) { continue }
+
+      cost = Cost {
+        dropped_racks: before.cost.dropped_racks + choice.cost.dropped_racks,
+        moves: before.cost.moves + choice.cost.moves,
+      }
+
+      combination = Combination { load: row, cost, parent, choice: position }
+      edit known = cheapest.get_or_insert((row.a.bits(), row.b.bits()), combination)
+      if cost < known.cost { known = combination }
+    }
+  }
+
+  cheapest.values()
+}
+
+// Returns the choices that led to the last round's first combination, in the racks' own order.
+fn trace_back(rounds: [List<Combination>], order: [Int]) -> List<Size> {
+  var picks: List<Size> = List.filled(order.size, 0), position = 0
+  for round, at in reverse order {
+    combination = rounds[round + 1][position]
+    picks[at] = combination.choice
+    position = combination.parent
+  }
+
+  picks
+}
