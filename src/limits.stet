@@ -4,7 +4,22 @@ import ./row { Amps, Phase, Rack, Reading }
 // `rating` is the most that any phase may carry, and `balance` is the most that two may differ by.
 pub data Limits { rating: Reading, balance: Reading }
 
+spec fn carried(racks: [Rack], phase: Phase) -> Int {
+  racks.sum(rack => row.milliamps_on(rack, phase))
+}
+
+// The two limits, in the spec's words.
+pub spec fn Limits.hold_for(self, racks: [Rack]) -> Bool {
+  every phase: Phase {
+    carried(racks, phase) <= @rating.units and every other: Phase {
+      carried(racks, phase) - carried(racks, other) <= @balance.units
+    }
+  }
+}
+
 pub fn Limits.are_met_by(self, racks: [Rack]) -> Bool {
+  claim result == @hold_for(racks)
+
   a = row.draw_on(racks, :a)
   b = row.draw_on(racks, :b)
   c = row.draw_on(racks, :c)

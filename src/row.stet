@@ -16,10 +16,21 @@ pub data Server { name: Text, draw: Reading, phase: Phase, is_fixed: Bool }
 pub data Rack { name: Text, servers: List<Server> }
 
 pub fn Rack.draw_on(self, phase: Phase) -> Amps {
+  claim result.units == milliamps_on(self, phase)
+
   @servers.sum(server => if server.phase == phase { server.draw } else { Amps(0) })
 }
 
-pub fn draw_on(racks: [Rack], phase: Phase) -> Amps { racks.sum(rack => rack.draw_on(phase)) }
+pub fn draw_on(racks: [Rack], phase: Phase) -> Amps {
+  claim result.units == racks.sum(rack => milliamps_on(rack, phase))
+
+  racks.sum(rack => rack.draw_on(phase))
+}
+
+// What the claims mean by a rack's load on a phase.
+pub spec fn milliamps_on(rack: Rack, phase: Phase) -> Int {
+  rack.servers.sum(server => if server.phase == phase { server.draw.units } else { 0 })
+}
 
 // A phase for each of a rack's servers, in the rack's order.
 pub type Wiring = List<Phase>
@@ -30,4 +41,33 @@ pub fn Rack.wiring(self) -> Wiring { @servers.map(server => server.phase) }
 pub fn Rack.allows(self, wiring: Wiring) -> Bool {
   wiring.size == @servers.size
     and every at, server in @servers { not server.is_fixed or wiring[at] == server.phase }
+}
+
+pub fn Rack.moves_to(self, wiring: Wiring) -> Int {
+  require wiring.size == @servers.size
+
+  var moves = 0
+  for at, server in @servers {
+    if wiring[at] != server.phase { moves += 1 }
+  }
+
+  moves
+}
+
+pub fn Rack.rewired(self, wiring: Wiring) -> Rack {
+  require wiring.size == @servers.size
+
+  servers = List.filled_by(@servers.size, at => Server { ..@servers[at], phase: wiring[at] })
+  Rack { name: @name, servers }
+}
+
+// The rack has the same servers with the same draws, and its fixed ones haven't moved.
+pub spec fn keeps_servers(before: Rack, after: Rack) -> Bool {
+  after.name == before.name
+    and after.servers.size == before.servers.size
+    and every at, server in before.servers {
+      after.servers[at].name == server.name
+        and after.servers[at].draw == server.draw
+        and (not server.is_fixed or after.servers[at].phase == server.phase)
+    }
 }

@@ -1,0 +1,69 @@
+// Merges the racks' plans into one for the row. The picker proposes, and an exact check decides.
+import ./limits { Limits }
+import ./load { Load }
+import ./picker { Choice, Choices, Cost }
+import ./row { Rack, Wiring }
+import ./searched { Searched }
+
+pub type Verdict = within_limits | impossible | gave_up
+
+// `racks` is the row as it will be once the plan is carried out.
+pub data Plan { verdict: Verdict, racks: List<Rack> }
+
+pub fn merge(searches: [Searched], limits: Limits) -> Plan {
+  // The verdict is the truth about the row that the plan leaves.
+  claim (result.verdict is :within_limits) == limits.hold_for(result.racks)
+
+  claim result.racks.size == searches.size
+  claim every at, search in searches { row.keeps_servers(search.rack, result.racks[at]) }
+
+  // Nothing moves if no plan was found, or in a rack whose search failed.
+  claim every at, search in searches {
+    if result.verdict is not :within_limits or search.outcome is not :proposed(_) {
+      result.racks[at] == search.rack
+    }
+  }
+
+  verdict: Verdict = match picker.pick(searches.map(search => choices_for(search)), limits) {
+    :picked(picks) => {
+      racks = List.filled_by(searches.size, at => rewire(searches[at], picks[at]))
+      if not limits.are_met_by(racks) { panic("the picked plans break a limit") }
+      return Plan { verdict: :within_limits, racks }
+    }
+    :impossible => :impossible
+    :gave_up => :gave_up
+  }
+
+  // A picker that gave up may never have tried leaving everything as it is.
+  current = searches.map(search => search.rack)
+  Plan {
+    verdict: if limits.are_met_by(current) { :within_limits } else { verdict },
+    racks: current,
+  }
+}
+
+// The ways that a rack may be wired: its search's plans in their order, and then as it is now.
+fn wirings_for(search: Searched) -> List<Wiring> {
+  claim every wiring in result { search.rack.allows(wiring) }
+
+  :proposed(plans) = search.outcome else return [search.rack.wiring()]
+  plans + [search.rack.wiring()]
+}
+
+fn choices_for(search: Searched) -> Choices {
+  rack = search.rack
+  wirings = wirings_for(search)
+  has_moves = rack.moves_to(wirings[0]) > 0
+  wirings.map(wiring => {
+    moves = rack.moves_to(wiring)
+    cost = Cost { dropped_racks: if has_moves and moves == 0 { 1 } else { 0 }, moves }
+    Choice { load: Load.of_rack(rack.rewired(wiring)), cost }
+  })
+}
+
+fn rewire(search: Searched, pick: Size) -> Rack {
+  claim row.keeps_servers(search.rack, result)
+  claim if search.outcome is not :proposed(_) { result == search.rack }
+
+  search.rack.rewired(wirings_for(search)[pick])
+}
