@@ -1,0 +1,61 @@
+import ./protocol
+import ./samples { rack_of, wiring_of }
+
+const breaker = Limits { rating: 20, balance: 2.5 }
+
+fn proposing(rack: Rack, plans: [Str]) -> Searched {
+  Searched(rack, :exited(0), protocol.write_plans(plans.map(plan => wiring_of(plan))))
+}
+
+test "the report has the moves, the loads, the failures and the verdict" {
+  searches = [
+    proposing(rack_of("10.5A 10A 9C!", "r1"), ["ABC"]),
+    Searched(rack_of("0.25C", "r2"), :killed(11), ""),
+  ]
+
+  expect write(searches, merge.merge(searches, breaker), breaker) == """
+    Rack r1: 1 move
+      move s2 (10.000 A) from phase A to B
+      amps    phase A  phase B  phase C  spread
+      before   20.500    0.000    9.000  20.500
+      after    10.500   10.000    9.000   1.500
+
+    Rack r2: no moves, as its search failed
+      amps    phase A  phase B  phase C  spread
+      before    0.000    0.000    0.250   0.250
+      after     0.000    0.000    0.250   0.250
+
+    Row: rating 20.000 A, balance limit 2.500 A
+      amps    phase A  phase B  phase C  spread
+      before   20.500    0.000    9.250  20.500
+      after    10.500   10.000    9.250   1.250
+
+    Failed searches:
+      r2 crashed (signal 11)
+
+    OK: with 1 move, the row is within both limits.
+
+    """
+}
+
+test "a rack's heading says what became of its plan" {
+  rack = rack_of("1A 1A")
+  search = proposing(rack, ["AB", "CB"])
+  expect summary(search, rack) == "no moves (1 proposed, but left out)"
+  expect summary(search, rack_of("1C 1B")) == "2 moves (a fallback plan, to suit the row)"
+  expect summary(proposing(rack, ["AA"]), rack) == "no moves"
+}
+
+test "giving up is told apart from ruling every choice out" {
+  expect verdict_line(Plan { verdict: :impossible, racks: [] }, 0).starts_with("NO PLAN: no choice")
+  expect verdict_line(Plan { verdict: :gave_up, racks: [] }, 0).contains("too many choices")
+}
+
+test "a name can't forge a line of the report" {
+  var rack = rack_of("1A", "r\nOK")
+  rack.servers[0].name = "s\n  move db"
+  searches = [proposing(rack, ["B"]), Searched(rack, :timed_out, "")]
+  report =
+    write(searches, Plan { verdict: :within_limits, racks: [rack.rewired([:b]), rack] }, breaker)
+  expect report.count("\nOK") == 1 and report.count("\n  move") == 1
+}
