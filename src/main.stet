@@ -1,24 +1,57 @@
-// rebalance plan FILE
-// rebalance search
+// rebalance plan FILE --rating AMPS --balance-limit AMPS [--timeout DURATION] [--jobs N]
+//
+// `plan` starts a copy of this program as `rebalance search` for each rack.
 import cli
 import io
+import unix
 import ./inventory
+import ./limits { Limits }
+import ./merge
 import ./protocol
-import ./row { Phase }
+import ./report
+import ./row { Reading }
+import ./runner
 import ./search
 
 // Plans new phases for the servers in a data-center row.
 type Command =
-  | plan(file: cli.File)  // plan the moves for the row in a CSV file
-  | search                // search one rack (plan runs this for you)
+  | plan(file: cli.File, Options)  // plan the moves for the row in a CSV file
+  | search                         // search one rack (plan runs this for you)
+
+data Options {
+  rating: Reading,         // the most that a phase of the row's breaker may carry
+  balance_limit: Reading,  // the most that the row's heaviest and lightest phases may differ by
+  timeout: Timeout = 10s,  // the time limit for each rack's search
+  jobs: runner.Jobs?,      // how many searches to run at once (default: one for each CPU)
+}
+
+type Timeout = Duration where it > 0s, "has to be more than 0s"
 
 Command is cli.Cli
 
-fn plan(file: cli.File) -> u8 {
+Options is cli.Cli {
+  rating as "--rating AMPS"
+  balance_limit as "--balance-limit AMPS"
+  timeout as "--timeout DURATION"
+}
+
+fn plan_row(file: cli.File, options: Options) -> u8 {
   text = io.read_text(file.path()) catch e { return io.report(2, "rebalance: {e}") }
   racks = inventory.parse(text) catch e { return io.report(2, "rebalance: {file}: {e}") }
-  for phase in Phase.all { Console.print("{phase.label} {row.draw_on(racks, phase)}") }
-  0
+  breaker = Limits { rating: options.rating, balance: options.balance_limit }
+
+  searches = runner.search_all(racks, runner.Options {
+    tolerance: breaker.rack_tolerance(racks),
+    time_limit: options.timeout,
+    jobs: options.jobs else Process.cpu_count(),
+  })
+
+  plan = merge.merge(searches, breaker)
+  io.write_stdout(report.write(searches, plan, breaker)) catch e {
+    return io.report(3, "rebalance: the report is incomplete: {e}")
+  }
+
+  if plan.verdict is :within_limits { 0 } else { 1 }
 }
 
 fn search_rack() -> u8 {
@@ -33,7 +66,7 @@ fn search_rack() -> u8 {
 fn main() -> u8 {
   command = cli.read<Command>("rebalance") catch e { return cli.report(e) }
   match command {
-    :plan(file) => plan(file)
+    :plan(file, options) => plan_row(file, options)
     :search => search_rack()
   }
 }

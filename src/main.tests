@@ -1,26 +1,97 @@
-// These tests run the real main on a simulated machine.
-import server/scenarios { CommandResult, run_command }
+// These tests run the real main on a simulated machine, and its searches as processes there.
+import exec { Script }
+import server/scenarios { CommandResult, run_command, start_command }
 
 // Runs a test's commands on a machine that has these servers in row.csv.
 fn with_row(servers: Str, scene: fn()) {
   file = "rack,server,amps,phase,fixed\n{servers}\n"
-  scenarios.run(main, autostart: false, files: [("row.csv", file.bytes)], scene)
+  files: [(Str, [u8])] = [("row.csv", file.bytes)]
+  scenarios.run(main, autostart: false, files: files, other_programs: _ => main(), scene)
 }
 
-test "the row's load is printed" with scenarios {
-  with_row("r1,web,0.1,A,no\nr2,db,0.2,A,no\nr2,san,4,C,yes", () => {
-    expect run_command("plan row.csv") == CommandResult { stdout: "A 0.300\nB 0.000\nC 4.000\n" }
+// Each rack is as even as it can be, but all three have their odd server on phase A.
+const like_racks = "r1,web,5,A,no\nr2,web,5,A,no\nr3,web,5,A,yes"
+
+fn moves_in(run: CommandResult) -> List<Str> {
+  run.stdout.lines().filter(line => line.starts_with("  move"))
+}
+
+test "like racks share their odd servers among the phases" with scenarios {
+  with_row(like_racks, () => {
+    run = run_command("plan row.csv --rating 5 --balance-limit 0")
+    expect run.exit_code == 0 and moves_in(run).size == 2
+    expect run.stdout.contains("Rack r3: no moves\n")
+    expect run.stdout.ends_with("""
+      Row: rating 5.000 A, balance limit 0.000 A
+        amps    phase A  phase B  phase C  spread
+        before   15.000    0.000    0.000  15.000
+        after     5.000    5.000    5.000   0.000
+
+      Failed searches: none
+
+      OK: with 2 moves, the row is within both limits.
+
+      """)
+    expect run.stderr.count("search started") == 3 and run.stderr.count("plan accepted") == 3
+  })
+}
+
+test "a row that can't meet the limits is left as it is" with scenarios {
+  with_row(like_racks, () => {
+    run = run_command("plan row.csv --rating 4.999 --balance-limit 20")
+    expect run.exit_code == 1 and moves_in(run).is_empty()
+    expect run.stdout.ends_with("meets both limits. Keep the current wiring.\n")
+  })
+}
+
+test "a rack whose search fails stays as it is, and the rest are planned" with scenarios {
+  (script, failure) = each(
+    (Script { steps: [:sleep(3s)] }, "timed out"),
+    (Script { code: 101 }, "crashed (exit code 101)"),
+    (Script {}, "returned a malformed plan (it isn't a list of plans)"),
+  )
+
+  with_row(like_racks, () => {
+    Exec.register_once("/proc/self/exe", script)
+    run = run_command("plan row.csv --rating 10 --balance-limit 10 --timeout 2s --jobs 2")
+    expect run.exit_code == 0 and moves_in(run).size == 1
+    expect run.stdout.starts_with("Rack r1: no moves, as its search failed\n")
+    expect run.stdout.contains("Failed searches:\n  r1 {failure}\n\n")
   })
 }
 
 test "a file that's missing or wrong is refused" with scenarios {
   with_row("r1,web,1,D,no", () => {
-    expect run_command("plan x")
+    expect run_command("plan x --rating 1 --balance-limit 1")
       == CommandResult { exit_code: 2, stderr: "rebalance: \"x\": no such file or folder\n" }
-    expect run_command("plan row.csv") == CommandResult {
+    expect run_command("plan row.csv --rating 1 --balance-limit 1") == CommandResult {
       exit_code: 2,
       stderr: "rebalance: row.csv: line 2: phase has to be A, B or C\n",
     }
+  })
+}
+
+test "a wrong option is refused by name" with scenarios {
+  (options, name) = each(
+    ("--balance-limit 1", "--rating"),
+    ("--rating 1", "--balance-limit"),
+    ("--rating=-1 --balance-limit 1", "--rating"),
+    ("--rating 1 --balance-limit 0.0001", "--balance-limit"),
+    ("--rating 1 --balance-limit 1 --timeout 0s", "--timeout"),
+    ("--rating 1 --balance-limit 1 --jobs 0", "--jobs"),
+  )
+
+  with_row(like_racks, () => {
+    run = run_command("plan row.csv {options}")
+    expect run.exit_code == 2 and run.stdout == "" and run.stderr.lines()[0].contains(name)
+  })
+}
+
+test "a report that can't be written isn't a success" with scenarios {
+  with_row(like_racks, () => {
+    process = start_command("plan row.csv --rating 5 --balance-limit 0")
+    process.close_output()
+    expect process.wait_for_exit(1m) == 3
   })
 }
 
