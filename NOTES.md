@@ -11,3 +11,21 @@
 4. Every server ends on exactly one phase. None is lost or counted twice.
 5. A server that I marked fixed never moves.
 6. A rack whose search timed out, crashed or returned a malformed plan stays as it is.
+
+## Other rules
+**The file**
+- Currents, in the file and the options, run from 0 to 1,000,000 amps with at most three decimal places. Anything finer is refused, not rounded.
+- A load that's exactly at a limit meets it.
+- Columns may come in any order, and others are ignored. Case doesn't matter in column names, phases, or yes and no, but it does in the names of racks and servers. Spaces around a cell are dropped.
+- A server's name has to be unique in its rack, and may be used again in another. A blank `fixed` is refused, and so is a file with no servers.
+
+**The searches**
+- A rack's first plan stops once the rack's spread is within its equal share of what the row can afford, so loose limits mean few moves or none. A rack that's outside its share gets moves even if the row already meets the limits.
+- A rack of up to 12 movable servers gets its best plan, in the fewest moves. A larger one gets the best found in a fixed amount of work, so the same input gives the same report unless a search fails.
+- Besides its first plan, a search offers up to six fallbacks: the closest balance, and plans that leave the rack's unevenness on other phases. If any of them is malformed, all are refused.
+- A search's time limit runs from its own start. One that couldn't start is listed as crashed. A failed search isn't run again.
+
+**The merge**
+- If every rack's first plan fits together, all are kept. Otherwise the merge drops the moves of as few racks as it can, using fallbacks where they help, then takes the fewest moves, and then the smallest spread. It does that when either limit would be broken, and not just the rating.
+- A rack gets one of its plans whole, or no moves.
+- With too many combinations to try, the merge follows the most promising. Its plan may then not be the cheapest, and if it finds none, the report says that not all were tried.

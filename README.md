@@ -1,3 +1,56 @@
 # Row Rebalance Run
 
-Plans new phases for the servers in a data-center row. SPEC.md describes it.
+Plans new phases for the servers in a data-center row. It runs one balancing search for each rack, as a separate process with a time limit, and merges their plans so that the row's shared breaker stays within its rating and its balance limit. If no choice of the plans does that, it says so and moves nothing. It runs on Linux.
+
+## Running it
+Build it with `stet release -o out/rebalance`, and then:
+
+    out/rebalance plan examples/row.csv --rating 16 --balance-limit 4
+
+| Option | Meaning |
+|-|-|
+| `--rating AMPS` | The most that any phase of the row's breaker may carry |
+| `--balance-limit AMPS` | The most that the row's heaviest and lightest phases may differ by. The report calls that difference the *spread* |
+| `--timeout DURATION` | The time limit for each rack's search (default: `10s`) |
+| `--jobs N` | How many searches run at once (default: one for each CPU) |
+
+The file is CSV, with a line for each server. `phase` is A, B or C, and `fixed` is yes or no.
+
+    rack,server,amps,phase,fixed
+    r1,web-1,4.2,A,no
+    r1,db-1,6.5,A,yes
+
+The report has each rack's moves and loads, and then the row's loads, the searches that failed and the verdict. Each search's start and end are logged on standard error.
+
+    Rack r2: 1 move
+      move gpu-1 (9.000 A) from phase A to C
+      amps    phase A  phase B  phase C  spread
+      before   18.000    7.500    0.000  18.000
+      after     9.000    7.500    9.000   1.500
+
+    Row: rating 16.000 A, balance limit 4.000 A
+      amps    phase A  phase B  phase C  spread
+      before   32.800    9.500    0.000  32.800
+      after    15.500   13.600   13.200   2.300
+
+    Failed searches: none
+
+    OK: with 3 moves, the row is within both limits.
+
+The limits hold once all the moves are made. The list isn't put in an order that keeps to them along the way.
+
+It exits with 0 if the plan meets both limits, even if some searches failed, with 1 if there's no plan, with 2 for a wrong file or option, and with 3 if the report couldn't be written.
+
+## What's proved, checked and tested
+**Proved** of the merged plan, whatever the searches print:
+- It has each server that the merge was given, in its own rack, with its own draw and on exactly one phase.
+- A fixed server doesn't move.
+- A rack stays as it is unless its search exited cleanly with plans that give each server one phase and move no fixed one.
+- If the verdict is NO PLAN, nothing moves, and the current wiring really does break a limit.
+
+**Checked on every run:** before a plan is called OK, the row's loads are added up again, exactly, and compared with the rating and the balance limit. It's proved that this check is right and can't be skipped. If the picked plans ever failed it, the program would stop with no report.
+
+**Only tested:**
+- That a plan is found when some choice of the racks' plans fits, and that it's the best choice. The searches and the merge are compared with brute force on small inputs.
+- That a search leaves no rack worse off.
+- Reading the file, running and timing the processes, handing each rack's result to the merge, the log and the printed report. Scripts time out and kill real searches, and check the printed moves for rows of up to 2,000 racks.
