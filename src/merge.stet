@@ -10,12 +10,21 @@ pub type Verdict = within_limits | impossible | gave_up
 // `racks` is the row as it will be once the plan is carried out.
 pub data Plan { verdict: Verdict, racks: List<Rack> }
 
-pub fn merge(searches: [Searched], limits: Limits) -> Plan {
+// The rack is as it was, or else is wired just as one of the search's plans says.
+pub spec fn is_on_offer(search: Searched, rack: Rack) -> Bool {
+  rack == search.rack
+    or (search.outcome is :proposed(plans) and any plan in plans { row.is_wired_as(rack, plan) })
+}
+
+pub fn merge(searches: [Searched], limits: Limits, budget: Int = picker.default_budget) -> Plan {
   // The verdict is the truth about the row that the plan leaves.
   claim (result.verdict is :within_limits) == limits.hold_for(result.racks)
 
   claim result.racks.size == searches.size
   claim every at, search in searches { row.keeps_servers(search.rack, result.racks[at]) }
+
+  // A rack gets one of its own search's plans whole, or no moves.
+  claim every at, search in searches { is_on_offer(search, result.racks[at]) }
 
   // Nothing moves if no plan was found, or in a rack whose search failed.
   claim every at, search in searches {
@@ -24,7 +33,8 @@ pub fn merge(searches: [Searched], limits: Limits) -> Plan {
     }
   }
 
-  verdict: Verdict = match picker.pick(searches.map(search => choices_for(search)), limits) {
+  choices = searches.map(search => choices_for(search))
+  verdict: Verdict = match picker.pick(choices, limits, budget) {
     :picked(picks) => {
       racks = List.filled_by(searches.size, at => rewire(searches[at], picks[at]))
       if not limits.are_met_by(racks) { panic("the picked plans break a limit") }
@@ -63,7 +73,7 @@ fn choices_for(search: Searched) -> Choices {
 
 fn rewire(search: Searched, pick: Size) -> Rack {
   claim row.keeps_servers(search.rack, result)
-  claim if search.outcome is not :proposed(_) { result == search.rack }
+  claim is_on_offer(search, result)
 
   search.rack.rewired(wirings_for(search)[pick])
 }

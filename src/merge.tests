@@ -1,6 +1,7 @@
+import random
 import ./protocol
-import ./row { Reading }
-import ./samples { Sample, peak, rack_from, rack_of, spread, totals, wiring_of }
+import ./row { Amps, Reading }
+import ./samples { Sample, move_count, peak, rack_from, rack_of, spread, totals, wiring_of }
 import ./search
 
 fn proposing(servers: Str, plans: [Str]) -> Searched {
@@ -41,6 +42,13 @@ test "nothing moves when no choice meets the limits" {
 
 test "a row that's fine as it is stays so when every search fails" {
   expect merged([timed_out("1A"), timed_out("1B 1C")], 1, 0) == "within_limits A BC"
+}
+
+test "a merge that runs out of room says so, and moves nothing" {
+  // These can't be split into 9 and 9, since they're all even.
+  searches = [4, 4, 4, 2, 2, 2].map(amps => proposing("{amps}A", ["B"]))
+  expect merge(searches, Limits { rating: 9, balance: 9 }, budget: 1)
+    == Plan { verdict: :gave_up, racks: searches.map(search => search.rack) }
 }
 
 data SampleRack { servers: FewServers, search_fails: Bool }
@@ -90,4 +98,92 @@ test "with real searches, a plan is found just when some choice of their plans f
   }
 
   expect plan.verdict == :within_limits and fits(after, limits)
+}
+
+// One way to wire the whole row, as the test's own brute force sees it.
+data Candidate {
+  wirings: List<Wiring> = [],
+  loads: [Int; 3] = [0; 3],
+  dropped: Int = 0,
+  moves: Int = 0,
+}
+
+fn Candidate.rank(self) -> (Int, Int, Int) { (@dropped, @moves, spread(@loads)) }
+
+// The first candidate has every rack's first plan.
+fn every_candidate(searches: [Searched]) -> List<Candidate> {
+  var candidates: List<Candidate> = [Candidate {}]
+  for search in searches {
+    rack = search.rack
+    var offered = List<Wiring>()
+    if search.outcome is :proposed(plans) { offered.extend(plans) }
+    offered.push(rack.wiring())
+
+    candidates = candidates.flat_map(earlier => offered.map(wiring => Candidate {
+      wirings: earlier.wirings + [wiring],
+      loads: plus(earlier.loads, totals(rack, wiring)),
+      dropped: earlier.dropped + Int(wiring == rack.wiring() and wiring != offered[0]),
+      moves: earlier.moves + move_count(rack, wiring),
+    }))
+  }
+
+  candidates
+}
+
+// A search that fails, or offers up to three plans that needn't be any good.
+fn careless_search(edit rng: random.Rng, milliamps: Int) -> Searched {
+  var rack = Rack { name: "r", servers: [] }
+  for at in 0..=rng.below(3) {
+    draw = Reading(Amps.units(rng.below(6) * milliamps))
+    phase = row.Phase.all[rng.below(3)]
+    rack.servers.push(row.Server { name: "s{at}", draw, phase, is_fixed: rng.below(5) == 0 })
+  }
+
+  var plans = List<Wiring>()
+  for _ in 0..rng.below(4) {
+    plans.push(rack.servers.map(server => if server.is_fixed {
+      server.phase
+    } else {
+      row.Phase.all[rng.below(3)]
+    }))
+  }
+
+  Searched(rack, :exited(0), protocol.write_plans(plans))
+}
+
+test "whatever the searches offer, the plan is the best choice of whole plans" (seed: u64) {
+  var rng = random.new(seed)
+  milliamps = rng.choice([1, 100, 16_666_667]) else panic("there are scales")
+  var searches = List<Searched>()
+  for _ in 0..=rng.below(4) { searches.push(careless_search(edit rng, milliamps)) }
+  candidates = every_candidate(searches)
+
+  // The limits are right at one candidate's loads, or a milliamp too tight for it.
+  target = candidates[rng.below(candidates.size)].loads
+  (under_rating, under_balance) = each((0, 0), (1, 0), (0, 1))
+  limits = Limits {
+    rating: Reading(Amps.units(max(peak(target) - under_rating, 0))),
+    balance: Reading(Amps.units(max(spread(target) - under_balance, 0))),
+  }
+
+  fitting = candidates.filter(candidate => fits(candidate.loads, limits))
+  plan = merge(searches, limits)
+  wirings = plan.racks.map(rack => rack.wiring())
+  chosen = fitting.first_where(candidate => candidate.wirings == wirings)
+  if fitting.is_empty() {
+    expect plan == Plan { verdict: :impossible, racks: searches.map(search => search.rack) }
+  } else if fits(candidates[0].loads, limits) {
+    expect plan.verdict == :within_limits and wirings == candidates[0].wirings
+  } else {
+    expect plan.verdict == :within_limits
+    expect chosen is some(best) and fitting.all(other => best.rank() <= other.rank())
+  }
+
+  // With almost no room it may give up, but not on a row that's fine as it is.
+  is_fine_now = fits(candidates[candidates.size - 1].loads, limits)
+  match merge(searches, limits, budget: 1).verdict {
+    :within_limits => expect not fitting.is_empty()
+    :impossible => expect fitting.is_empty()
+    :gave_up => expect not is_fine_now
+  }
 }

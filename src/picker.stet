@@ -7,7 +7,7 @@ import ./limits { Limits }
 import ./load { Load }
 
 // How many combinations are remembered over all the racks, which bounds the time and the memory.
-const default_budget = 1_000_000
+pub const default_budget = 1_000_000
 
 // Keeping more racks' moves comes first, and then making fewer moves.
 pub data Cost { dropped_racks: Int = 0, moves: Int = 0 }

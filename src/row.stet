@@ -61,13 +61,20 @@ pub fn Rack.rewired(self, wiring: Wiring) -> Rack {
   Rack { name: @name, servers }
 }
 
-// The rack has the same servers with the same draws, and its fixed ones haven't moved.
+// The wiring has each of the rack's servers on the phase that the rack has it on.
+pub spec fn is_wired_as(rack: Rack, wiring: Wiring) -> Bool {
+  wiring.size == rack.servers.size
+    and every at, server in rack.servers { server.phase == wiring[at] }
+}
+
+// The rack has the same servers with the same draws and marks, and its fixed ones haven't moved.
 pub spec fn keeps_servers(before: Rack, after: Rack) -> Bool {
   after.name == before.name
     and after.servers.size == before.servers.size
     and every at, server in before.servers {
       after.servers[at].name == server.name
         and after.servers[at].draw == server.draw
+        and after.servers[at].is_fixed == server.is_fixed
         and (not server.is_fixed or after.servers[at].phase == server.phase)
     }
 }

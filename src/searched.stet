@@ -33,6 +33,17 @@ pub fn Searched.new(rack: Rack, status: exec.ExitStatus, output: [u8]) -> Search
   // What a search printed counts for nothing unless it then exited cleanly.
   claim if result.outcome is :proposed(_) { status is :exited(0) }
 
+  // The plans are the ones that it printed, and a good reply is never turned down.
+  claim if result.outcome is :proposed(plans) { protocol.lists_plans(output, plans) }
+  claim every plans: List<Wiring> {
+    if status is :exited(0)
+        and protocol.lists_plans(output, plans)
+        and plans.size > 0
+        and every plan in plans { rack.allows(plan) } {
+      result.outcome is :proposed(accepted) and accepted == plans
+    }
+  }
+
   outcome: Outcome = match status {
     :exited(0) => read_outcome(rack, output)
     :exited(code) => :crashed(:exit_code(code))
