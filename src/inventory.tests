@@ -1,3 +1,5 @@
+import random
+
 const header = "rack,server,amps,phase,fixed\n"
 
 test "servers are grouped by rack, in the file's order" {
@@ -45,4 +47,87 @@ test "a damaged file is read or refused, without a panic" (position: u16, byte: 
   text = bytes.utf8() else return
   racks = parse(text) catch _ { return }
   expect racks.all(rack => not rack.servers.is_empty())
+}
+
+// A line of a generated file. There are few names, so that racks interleave and share server names.
+data Listed { rack: Name, server: Name, milliamps: Milliamps, phase: Phase, is_fixed: Bool }
+type Milliamps = Int where 0 <= it <= 1_000_000_000
+type Listing = List<Listed> where it.size > 0
+
+table Name | text: Str {
+  plain    | "web"
+  capital  | "Web"
+  longer   | "web 1"
+  quoted   | "\"db\", old"
+  two_line | "a\nb"
+  accented | "é"
+  column   | "rack"
+}
+
+fn in_any_case(edit rng: random.Rng, word: Str) -> Text {
+  if rng.below(2) == 0 { word.upper_ascii() } else { word.lower_ascii() }
+}
+
+// Writes the cells in the given order, with any padding, quoting and line ending.
+fn csv_line(edit rng: random.Rng, cells: [Text], order: [Int]) -> Text {
+  var written = List<Text>()
+  for at in order {
+    padded = " ".repeat(rng.below(2)) + cells[at] + " ".repeat(rng.below(2))
+    is_quoted = padded.has('"') or padded.has('\n') or rng.below(3) == 0
+    written.push(if is_quoted { "\"{padded.replace("\"", "\"\"")}\"" } else { padded })
+  }
+
+  written.join(",") + (rng.choice(["\n", "\r\n", "\n\n"]) else panic("there are endings"))
+}
+
+fn file_of(listing: [Listed], seed: u64) -> Text {
+  var rng = random.new(seed), order: List<Int> = [0, 1, 2, 3, 4, 5], names = List<Text>()
+  rng.shuffle(edit order)
+  for name in "rack server amps phase fixed note".words() {
+    names.push(in_any_case(edit rng, name))
+  }
+
+  var file = csv_line(edit rng, names, order)
+  for listed in listing {
+    amps = "{listed.milliamps / 1000}.{(listed.milliamps % 1000).zero_pad(3)}"
+    cells: List<Text> = [
+      listed.rack.text,
+      listed.server.text,
+      if rng.below(2) == 0 { amps } else { amps.without_trailing_zeros() },
+      in_any_case(edit rng, listed.phase.label),
+      in_any_case(edit rng, if listed.is_fixed { "yes" } else { "no" }),
+      "7",
+    ]
+    file.add(csv_line(edit rng, cells, order))
+  }
+
+  if rng.below(2) == 0 { file } else { file.trim_end() }
+}
+
+test "every line of a valid file becomes one server, in its own rack" (
+  listing: Listing,
+  seed: u64,
+) {
+  var valid = List<Listed>(), expected = List<Rack>()
+  for listed in listing {
+    if valid.any(other => other.rack == listed.rack and other.server == listed.server) { continue }
+    valid.push(listed)
+    if not expected.any(rack => rack.name == listed.rack.text) {
+      expected.push(Rack { name: listed.rack.text, servers: [] })
+    }
+
+    edit rack =
+      expected.first_where(each => each.name == listed.rack.text) else panic("it was added")
+    rack.servers.push(Server {
+      name: listed.server.text,
+      draw: Reading(Amps.units(listed.milliamps)),
+      phase: listed.phase,
+      is_fixed: listed.is_fixed,
+    })
+  }
+
+  expect parse(file_of(valid, seed)) == expected
+  if valid.size < listing.size {
+    expect parse(file_of(listing, seed)) fails Invalid { problem: :repeated_server, .. }
+  }
 }
