@@ -18,6 +18,7 @@
 - A load that's exactly at a limit meets it.
 - Columns may come in any order, and others are ignored. Case doesn't matter in column names, phases, or yes and no, but it does in the names of racks and servers. Spaces around a cell are dropped.
 - A server's name has to be unique in its rack, and may be used again in another. A blank `fixed` is refused, and so is a file with no servers.
+- A control character or a direction mark in a name is printed as U+FFFD. A file is refused if two racks, or two servers of one rack, would then be printed alike, since a move could be made on the wrong one.
 
 **The searches**
 - A rack's first plan stops once the rack's spread is within its equal share of what the row can afford, so loose limits mean few moves or none. A rack that's outside its share gets moves even if the row already meets the limits.

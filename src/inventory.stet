@@ -14,6 +14,7 @@ pub table Problem | message: LogLine {
   bad_phase       | "phase has to be A, B or C"
   bad_fixed       | "fixed has to be yes or no"
   repeated_server | "this rack already has a server of that name"
+  look_alike      | "a name differs from an earlier one only in characters that can't be printed"
 }
 
 Invalid is Shown {
@@ -26,17 +27,27 @@ pub fn parse(text: Str) -> List<Rack> {
   lines.rename_columns(name => name.trim().lower_ascii())
   if columns.any(column => not lines.names.has(column)) { fail invalid(lines, :missing_column) }
 
-  var racks = Map<Text, Rack>(), seen = Set<(Text, Text)>()
+  var racks = Map<Text, Rack>(), names = Names {}
   while lines.next() {
     name = cell(lines, "rack")
     server = parse_server(lines)
     if name.is_empty() or server.name.is_empty() { fail invalid(lines, :blank_name) }
-    if not seen.add((name, server.name)) { fail invalid(lines, :repeated_server) }
+    if names.add(name, server.name) is some(problem) { fail invalid(lines, problem) }
     racks.get_or_insert(name, Rack { name, servers: [] }).servers.push(server)
   }
 
   if racks.is_empty() { fail invalid(lines, :no_servers) }
   racks.values()
+}
+
+// The names that the file has used so far, each under the way that it's printed.
+type Names { racks: Map<Text, Text> = Map(), servers: Map<(Text, Text), Text> = Map() }
+
+// The electrician finds a server by its printed names, so those mustn't fit any other.
+fn Names.add(edit self, rack: Str, server: Str) -> Problem? {
+  if @racks.get_or_insert(row.printed(rack), rack) != rack { return :look_alike }
+  earlier = try @servers.put((rack, row.printed(server)), server)
+  if earlier == server { :repeated_server } else { :look_alike }
 }
 
 fn parse_server(lines: csv.Reader) -> Server {

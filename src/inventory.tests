@@ -34,6 +34,20 @@ test "a mistake is reported with its line" {
   expect parse("{header}r1,web,1,A,no\n{line}\n") fails Invalid { line: 3, problem }
 }
 
+test "names that the report couldn't tell apart are refused" {
+  lines = each(
+    "r1,db\t1,5,A,yes\nr1,\"db\n1\",5,A,no",
+    "r1,db\u{fffd},5,A,yes\nr1,db\u{200f},5,A,no",
+    "r\t1,db,5,A,yes\n\"r\n1\",db,5,A,no",
+    "r\t1,db,5,A,yes\n\"r\n1\",web,5,A,no",
+  )
+  expect parse(header + lines) fails Invalid { line: 3, problem: :look_alike }
+}
+
+test "servers in different racks may look alike" {
+  expect parse("{header}r1,db\t1,5,A,yes\nr2,\"db\n1\",5,A,no").size == 2
+}
+
 test "a file needs every column, and a server" {
   expect parse("") fails Invalid { problem: :missing_column, .. }
   expect parse("rack,server,amps,phase\nr1,db,1,A\n") fails Invalid { problem: :missing_column, .. }

@@ -1,5 +1,4 @@
 // The report for the electrician: each rack's moves and loads, then the row's, then the verdict.
-import printf
 import unicode
 import ./limits { Limits }
 import ./merge { Plan }
@@ -21,11 +20,11 @@ pub fn write(searches: [Searched], plan: Plan, limits: Limits) -> Text {
 
 fn rack_section(search: Searched, after: Rack) -> Text {
   before = search.rack
-  var section = "Rack {printf.replace_control_chars(before.name)}: {summary(search, after)}\n"
+  var section = "Rack {row.printed(before.name)}: {summary(search, after)}\n"
   for at, server in before.servers {
     to = after.servers[at].phase
     if to == server.phase { continue }
-    name = printf.replace_control_chars(server.name)
+    name = row.printed(server.name)
     section.add("  move {name} ({server.draw} A) from phase {server.phase.label} to {to.label}\n")
   }
 
@@ -66,7 +65,7 @@ fn failure_list(searches: [Searched]) -> Text {
   var lines = ""
   for search in searches {
     failure = failure_of(search.outcome) else continue
-    lines.add("  {printf.replace_control_chars(search.rack.name)} {failure}\n")
+    lines.add("  {row.printed(search.rack.name)} {failure}\n")
   }
 
   if lines.is_empty() { "Failed searches: none\n" } else { "Failed searches:\n{lines}" }

@@ -1,4 +1,5 @@
 // The row as it's wired: racks, their servers, and what those draw from each phase.
+import printf
 
 // Currents are exact to the milliamp, so a load that's right at a limit is never misjudged.
 pub type Amps = Decimal(3)
@@ -14,6 +15,9 @@ pub table Phase | label: Str {
 
 pub data Server { name: Text, draw: Reading, phase: Phase, is_fixed: Bool }
 pub data Rack { name: Text, servers: List<Server> }
+
+// A name as the report prints it. All control characters come out the same, so two names can too.
+pub fn printed(name: Str) -> Text { printf.replace_control_chars(name) }
 
 pub fn Rack.draw_on(self, phase: Phase) -> Amps {
   claim result.units == milliamps_on(self, phase)
