@@ -21,27 +21,88 @@ Invalid is Shown {
   fn text(self) -> LogLine { "line {@line}: {@problem.message}" }
 }
 
+// One line of the file.
+data Entry { rack: Text, server: Server }
+
+// Each rack is there once, with just the servers that are listed for it, and none is left out.
+spec fn are_racks_of(racks: [Rack], entries: [Entry]) -> Bool {
+  (every entry in entries {
+    any rack in racks { rack.name == entry.rack }
+  })
+    and (every at, rack in racks {
+      every earlier in 0..at { racks[earlier].name != rack.name }
+    })
+    and every rack in racks {
+      rack.servers.size > 0
+        and rack.servers
+          == entries.filter(entry => entry.rack == rack.name).map(entry => entry.server)
+    }
+}
+
 // Returns the racks in the order that the file first names them.
 pub fn parse(text: Str) -> List<Rack> {
+  claim if succeeds {
+    read_entries(text) returns entries and are_racks_of(result, entries)
+  }
+
+  claim if succeeds { row.has_distinct_names(result) }
+
+  racks_of(read_entries(text))
+}
+
+fn racks_of(entries: [Entry]) -> List<Rack> {
+  claim are_racks_of(result, entries)
+  claim if are_distinct(entries) { row.has_distinct_names(result) }
+
+  groups = entries.group_by(entry => entry.rack)
+  groups.entry_list()
+    .map(group => Rack { name: group.key, servers: group.value.map(entry => entry.server) })
+}
+
+spec fn are_told_apart(a: Entry, b: Entry) -> Bool {
+  if a.rack == b.rack {
+    row.printed(a.server.name) != row.printed(b.server.name)
+  } else {
+    row.printed(a.rack) != row.printed(b.rack)
+  }
+}
+
+spec fn are_distinct(entries: [Entry]) -> Bool {
+  every at, entry in entries {
+    every earlier in 0..at { are_told_apart(entries[earlier], entry) }
+  }
+}
+
+fn read_entries(text: Str) -> List<Entry> {
+  claim if succeeds { are_distinct(result) }
+
   var lines = csv.named_reader(text, ',')
   lines.rename_columns(name => name.trim().lower_ascii())
   if columns.any(column => not lines.names.has(column)) { fail invalid(lines, :missing_column) }
 
-  var racks = Map<Text, Rack>(), names = Names {}
+  var entries = List<Entry>(), names = Names {}
   while lines.next() {
-    name = cell(lines, "rack")
+    invariant are_distinct(entries)
+    invariant every entry in entries { names.has(entry) }
+
+    rack = cell(lines, "rack")
     server = parse_server(lines)
-    if name.is_empty() or server.name.is_empty() { fail invalid(lines, :blank_name) }
-    if names.add(name, server.name) is some(problem) { fail invalid(lines, problem) }
-    racks.get_or_insert(name, Rack { name, servers: [] }).servers.push(server)
+    if rack.is_empty() or server.name.is_empty() { fail invalid(lines, :blank_name) }
+    if names.add(rack, server.name) is some(problem) { fail invalid(lines, problem) }
+    entries.push(Entry { rack, server })
   }
 
-  if racks.is_empty() { fail invalid(lines, :no_servers) }
-  racks.values()
+  if entries.is_empty() { fail invalid(lines, :no_servers) }
+  entries
 }
 
 // The names that the file has used so far, each under the way that it's printed.
 type Names { racks: Map<Text, Text> = Map(), servers: Map<(Text, Text), Text> = Map() }
+
+spec fn Names.has(self, entry: Entry) -> Bool {
+  @racks.get(row.printed(entry.rack)) == entry.rack
+    and @servers.has((entry.rack, row.printed(entry.server.name)))
+}
 
 // The electrician finds a server by its printed names, so those mustn't fit any other.
 fn Names.add(edit self, rack: Str, server: Str) -> Problem? {

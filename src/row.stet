@@ -19,6 +19,21 @@ pub data Rack { name: Text, servers: List<Server> }
 // A name as the report prints it. All control characters come out the same, so two names can too.
 pub fn printed(name: Str) -> Text { printf.replace_control_chars(name) }
 
+// No two of the rack's servers are printed alike.
+pub spec fn has_distinct_servers(rack: Rack) -> Bool {
+  every at, server in rack.servers {
+    every earlier in 0..at { printed(rack.servers[earlier].name) != printed(server.name) }
+  }
+}
+
+// A rack's printed name and a server's are enough to find that server in the row.
+pub spec fn has_distinct_names(racks: [Rack]) -> Bool {
+  every at, rack in racks {
+    has_distinct_servers(rack)
+      and every earlier in 0..at { printed(racks[earlier].name) != printed(rack.name) }
+  }
+}
+
 pub fn Rack.draw_on(self, phase: Phase) -> Amps {
   claim result.units == milliamps_on(self, phase)
 
