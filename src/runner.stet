@@ -12,12 +12,20 @@ pub data Options { tolerance: Amps, time_limit: Duration, jobs: Jobs }
 // Returns a result for each rack, in the racks' order. A search's time limit runs from its own
 // start, so a rack loses nothing by waiting for its turn.
 pub fn search_all(racks: [Rack], options: Options) -> List<Searched> {
+  claim result.map(search => search.rack) == racks
+
+  // The searches are started in order, each on its own rack, and none twice.
+  claim before start(_, at, rack, _) { at == start.calls.size and racks.get(at) == rack }
+
   // A child is sent one message, which is always accepted, so no room is needed for more.
   var running = Children<Size>.new(max_queued_bytes: 0)
   var outputs = List.filled(racks.size, List<u8>())
   var results = Map<Size, Searched>(), started = 0
 
   while results.size < racks.size {
+    invariant every at, search in results { racks.get(at) == search.rack }
+    invariant started == start.calls.size
+
     while started < racks.size and started - results.size < options.jobs {
       start(edit running, started, racks[started], options)
       started += 1

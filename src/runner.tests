@@ -60,6 +60,12 @@ test "a search that fails doesn't disturb those beside it, and each is logged" {
   ]
 }
 
+test "a search that the system can't start is listed as crashed, and the next one runs" {
+  Exec.spawn.answer_next(:failed(:busy))
+  outcomes = outcomes_of([replies(move_to_b), replies(move_to_b)], 1)
+  expect outcomes[0] is :crashed(:could_not_run(_)) and outcomes[1] == moved_to("B")
+}
+
 test "replies that arrive in pieces at the same time aren't mixed up" {
   first = Script { steps: [:stdout(`{"plans":[[`), :sleep(3s), :stdout(`"b"]]}`)] }
   second = Script { steps: [:sleep(1s), :stdout(`{"plans":[["c`), :sleep(1s), :stdout(`"]]}`)] }
