@@ -2,48 +2,43 @@
 import unicode
 import ./limits { Limits }
 import ./merge { Plan }
+import ./moves
 import ./row { Rack }
 import ./searched { Outcome, Searched }
 
 pub fn write(searches: [Searched], plan: Plan, limits: Limits) -> Text {
-  var report = "", moves = 0
+  var report = "", count = 0
   for at, search in searches {
     report.add("{rack_section(search, plan.racks[at])}\n")
-    moves += search.rack.moves_to(plan.racks[at].wiring())
+    count += search.rack.moves_to(plan.racks[at].wiring())
   }
 
   report.add("Row: rating {limits.rating} A, balance limit {limits.balance} A\n")
   report.add(load_table(searches.map(search => search.rack), plan.racks))
-  report.add("\n{failure_list(searches)}\n{verdict_line(plan, moves)}\n")
+  report.add("\n{failure_list(searches)}\n{verdict_line(plan, count)}\n")
   report
 }
 
 fn rack_section(search: Searched, after: Rack) -> Text {
   before = search.rack
   var section = "Rack {row.printed(before.name)}: {summary(search, after)}\n"
-  for at, server in before.servers {
-    to = after.servers[at].phase
-    if to == server.phase { continue }
-    name = row.printed(server.name)
-    section.add("  move {name} ({server.draw} A) from phase {server.phase.label} to {to.label}\n")
-  }
-
+  for move in moves.between(before, after) { section.add(move.line()) }
   section + load_table([before], [after])
 }
 
 fn summary(search: Searched, after: Rack) -> Text {
   :proposed(plans) = search.outcome else return "no moves, as its search failed"
-  moves = search.rack.moves_to(after.wiring())
-  if after.wiring() == plans[0] { return count_of(moves) }
-  if moves == 0 {
+  count = search.rack.moves_to(after.wiring())
+  if after.wiring() == plans[0] { return count_of(count) }
+  if count == 0 {
     return "no moves ({search.rack.moves_to(plans[0])} proposed, but left out)"
   }
 
-  "{count_of(moves)} (a fallback plan, to suit the row)"
+  "{count_of(count)} (a fallback plan, to suit the row)"
 }
 
-fn count_of(moves: Int) -> Text {
-  if moves == 0 { "no moves" } else { moves.with_noun("move", "moves") }
+fn count_of(count: Int) -> Text {
+  if count == 0 { "no moves" } else { count.with_noun("move", "moves") }
 }
 
 fn load_table(before: [Rack], after: [Rack]) -> Text {
@@ -80,9 +75,9 @@ fn failure_of(outcome: Outcome) -> Text? {
   }
 }
 
-fn verdict_line(plan: Plan, moves: Int) -> Text {
+fn verdict_line(plan: Plan, count: Int) -> Text {
   match plan.verdict {
-    :within_limits => "OK: with {count_of(moves)}, the row is within both limits."
+    :within_limits => "OK: with {count_of(count)}, the row is within both limits."
     :impossible =>
       "NO PLAN: no choice of the racks' plans meets both limits. Keep the current wiring."
     :gave_up =>
