@@ -4,7 +4,7 @@ import ./row { Amps, Phase, Rack, Reading }
 // `rating` is the most that any phase may carry, and `balance` is the most that two may differ by.
 pub data Limits { rating: Reading, balance: Reading }
 
-spec fn carried(racks: [Rack], phase: Phase) -> Int {
+pub spec fn carried(racks: [Rack], phase: Phase) -> Int {
   racks.sum(rack => row.milliamps_on(rack, phase))
 }
 

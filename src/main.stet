@@ -8,7 +8,7 @@ import ./inventory
 import ./limits { Limits }
 import ./merge
 import ./protocol
-import ./report
+import ./report { Report }
 import ./row { Reading }
 import ./runner
 import ./search
@@ -47,7 +47,7 @@ fn plan_row(file: cli.File, options: Options) -> u8 {
   })
 
   plan = merge.merge(searches, breaker)
-  io.write_stdout(report.write(searches, plan, breaker)) catch e {
+  io.write_stdout(Report(searches, plan, breaker).text()) catch e {
     return io.report(3, "rebalance: the report is incomplete: {e}")
   }
 

@@ -1,29 +1,108 @@
 // The report for the electrician: each rack's moves and loads, then the row's, then the verdict.
 import unicode
 import ./limits { Limits }
-import ./merge { Plan }
-import ./moves
-import ./row { Rack }
+import ./merge { Plan, Verdict }
+import ./moves { Move }
+import ./row { Amps, Rack }
 import ./searched { Outcome, Searched }
 
-pub fn write(searches: [Searched], plan: Plan, limits: Limits) -> Text {
-  var report = "", count = 0
-  for at, search in searches {
-    report.add("{rack_section(search, plan.racks[at])}\n")
-    count += search.rack.moves_to(plan.racks[at].wiring())
-  }
-
-  report.add("Row: rating {limits.rating} A, balance limit {limits.balance} A\n")
-  report.add(load_table(searches.map(search => search.rack), plan.racks))
-  report.add("\n{failure_list(searches)}\n{verdict_line(plan, count)}\n")
-  report
+// All that the report says, before it's laid out.
+pub data Report {
+  sections: List<Section>,
+  limits: Limits,
+  before: Loads,
+  after: Loads,
+  failures: Text,
+  verdict: Verdict,
 }
 
-fn rack_section(search: Searched, after: Rack) -> Text {
-  before = search.rack
-  var section = "Rack {row.printed(before.name)}: {summary(search, after)}\n"
-  for move in moves.between(before, after) { section.add(move.line()) }
-  section + load_table([before], [after])
+// `rack` is the name as it's printed.
+pub data Section { rack: Text, summary: Text, moves: List<Move>, before: Loads, after: Loads }
+pub data Loads { a: Amps, b: Amps, c: Amps, spread: Amps }
+
+spec fn Loads.are_of(self, racks: [Rack]) -> Bool {
+  a = limits.carried(racks, :a)
+  b = limits.carried(racks, :b)
+  c = limits.carried(racks, :c)
+  @a.units == a
+    and @b.units == b
+    and @c.units == c
+    and @spread.units == max((a - b).abs(), max((b - c).abs(), (c - a).abs()))
+}
+
+spec fn Section.describes(self, before: Rack, after: Rack) -> Bool {
+  @rack == row.printed(before.name)
+    and moves.lead(@moves, before, after)
+    and @before.are_of([before])
+    and @after.are_of([after])
+}
+
+// Making the report's moves turns the one row into the other, and its loads are those two rows'.
+pub spec fn Report.describes(self, before: [Rack], after: [Rack]) -> Bool {
+  @sections.size == before.size
+    and after.size == before.size
+    and (every at, section in @sections { section.describes(before[at], after[at]) })
+    and @before.are_of(before)
+    and @after.are_of(after)
+}
+
+pub fn Report.new(searches: [Searched], plan: Plan, breaker: Limits) -> Report {
+  claim result.verdict == plan.verdict and result.limits == breaker
+  claim if row.has_distinct_names(searches.map(search => search.rack))
+      and plan.racks.size == searches.size
+      and every at, search in searches { row.keeps_servers(search.rack, plan.racks[at]) } {
+    result.describes(searches.map(search => search.rack), plan.racks)
+  }
+
+  Report {
+    sections: List.filled_by(searches.size, at => section_for(searches[at], plan.racks[at])),
+    limits: breaker,
+    before: loads_of(searches.map(search => search.rack)),
+    after: loads_of(plan.racks),
+    failures: failure_list(searches),
+    verdict: plan.verdict,
+  }
+}
+
+fn section_for(search: Searched, after: Rack) -> Section {
+  claim if row.has_distinct_servers(search.rack) and row.keeps_servers(search.rack, after) {
+    result.describes(search.rack, after)
+  }
+
+  Section {
+    rack: row.printed(search.rack.name),
+    summary: summary(search, after),
+    moves: moves.between(search.rack, after),
+    before: loads_of([search.rack]),
+    after: loads_of([after]),
+  }
+}
+
+fn loads_of(racks: [Rack]) -> Loads {
+  claim result.are_of(racks)
+
+  a = row.draw_on(racks, :a)
+  b = row.draw_on(racks, :b)
+  c = row.draw_on(racks, :c)
+  Loads { a, b, c, spread: max(a, max(b, c)) - min(a, min(b, c)) }
+}
+
+pub fn Report.text(self) -> Text {
+  var text = ""
+  for section in @sections { text.add(section.text()) }
+
+  text.add("Row: rating {@limits.rating} A, balance limit {@limits.balance} A\n")
+  text.add(load_table(@before, @after))
+  text.add(
+    "\n{@failures}\n{verdict_line(@verdict, @sections.sum(section => section.moves.size))}\n"
+  )
+  text
+}
+
+fn Section.text(self) -> Text {
+  var text = "Rack {@rack}: {@summary}\n"
+  for move in @moves { text.add(move.line()) }
+  text + load_table(@before, @after) + "\n"
 }
 
 fn summary(search: Searched, after: Rack) -> Text {
@@ -41,7 +120,7 @@ fn count_of(count: Int) -> Text {
   if count == 0 { "no moves" } else { count.with_noun("move", "moves") }
 }
 
-fn load_table(before: [Rack], after: [Rack]) -> Text {
+fn load_table(before: Loads, after: Loads) -> Text {
   header: List<Text> = ["  amps", "phase A", "phase B", "phase C", "spread"]
   unicode.format_table(
     [header, load_line("  before", before), load_line("  after", after)],
@@ -49,11 +128,8 @@ fn load_table(before: [Rack], after: [Rack]) -> Text {
   )
 }
 
-fn load_line(title: Str, racks: [Rack]) -> List<Text> {
-  a = row.draw_on(racks, :a)
-  b = row.draw_on(racks, :b)
-  c = row.draw_on(racks, :c)
-  [title, "{a}", "{b}", "{c}", "{max(a, max(b, c)) - min(a, min(b, c))}"]
+fn load_line(title: Str, loads: Loads) -> List<Text> {
+  [title, "{loads.a}", "{loads.b}", "{loads.c}", "{loads.spread}"]
 }
 
 fn failure_list(searches: [Searched]) -> Text {
@@ -75,8 +151,8 @@ fn failure_of(outcome: Outcome) -> Text? {
   }
 }
 
-fn verdict_line(plan: Plan, count: Int) -> Text {
-  match plan.verdict {
+fn verdict_line(verdict: Verdict, count: Int) -> Text {
+  match verdict {
     :within_limits => "OK: with {count_of(count)}, the row is within both limits."
     :impossible =>
       "NO PLAN: no choice of the racks' plans meets both limits. Keep the current wiring."

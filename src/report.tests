@@ -13,7 +13,7 @@ test "the report has the moves, the loads, the failures and the verdict" {
     Searched(rack_of("0.25C", "r2"), :killed(11), ""),
   ]
 
-  expect write(searches, merge.merge(searches, breaker), breaker) == """
+  expect Report(searches, merge.merge(searches, breaker), breaker).text() == """
     Rack r1: 1 move
       move s2 (10.000 A) from phase A to B
       amps    phase A  phase B  phase C  spread
@@ -47,15 +47,15 @@ test "a rack's heading says what became of its plan" {
 }
 
 test "giving up is told apart from ruling every choice out" {
-  expect verdict_line(Plan { verdict: :impossible, racks: [] }, 0).starts_with("NO PLAN: no choice")
-  expect verdict_line(Plan { verdict: :gave_up, racks: [] }, 0).contains("too many choices")
+  expect verdict_line(:impossible, 0).starts_with("NO PLAN: no choice")
+  expect verdict_line(:gave_up, 0).contains("too many choices")
 }
 
 test "a name can't forge a line of the report" {
   var rack = rack_of("1A", "r\nOK")
   rack.servers[0].name = "s\n  move db"
   searches = [proposing(rack, ["B"]), Searched(rack, :timed_out, "")]
-  report =
-    write(searches, Plan { verdict: :within_limits, racks: [rack.rewired([:b]), rack] }, breaker)
+  plan = Plan { verdict: :within_limits, racks: [rack.rewired([:b]), rack] }
+  report = Report(searches, plan, breaker).text()
   expect report.count("\nOK") == 1 and report.count("\n  move") == 1
 }
