@@ -88,18 +88,32 @@ fn loads_of(racks: [Rack]) -> Loads {
 }
 
 pub fn Report.text(self) -> Text {
+  // Each rack's section is there once and in order, and the verdict counts the moves in them.
+  claim result.bytes
+    == @sections.flat_map(section => section.text().bytes)
+      + "Row: rating {@limits.rating} A, balance limit {@limits.balance} A\n".bytes
+      + load_table(@before, @after).bytes
+      + "\n{@failures}\n{verdict_line(@verdict, @move_count())}\n".bytes
+
   var text = ""
   for section in @sections { text.add(section.text()) }
 
   text.add("Row: rating {@limits.rating} A, balance limit {@limits.balance} A\n")
   text.add(load_table(@before, @after))
-  text.add(
-    "\n{@failures}\n{verdict_line(@verdict, @sections.sum(section => section.moves.size))}\n"
-  )
+  text.add("\n{@failures}\n{verdict_line(@verdict, @move_count())}\n")
   text
 }
 
+fn Report.move_count(self) -> Int { @sections.sum(section => section.moves.size) }
+
 fn Section.text(self) -> Text {
+  // Under the rack's name is a line for each of its moves, and then its loads.
+  claim result.bytes
+    == "Rack {@rack}: {@summary}\n".bytes
+      + @moves.flat_map(move => moves.line_for(move))
+      + load_table(@before, @after).bytes
+      + ['\n']
+
   var text = "Rack {@rack}: {@summary}\n"
   for move in @moves { text.add(move.line()) }
   text + load_table(@before, @after) + "\n"
@@ -152,6 +166,12 @@ fn failure_of(outcome: Outcome) -> Text? {
 }
 
 fn verdict_line(verdict: Verdict, count: Int) -> Text {
+  claim if verdict is :within_limits {
+    result.starts_with("OK:")
+  } else {
+    result.starts_with("NO PLAN:")
+  }
+
   match verdict {
     :within_limits => "OK: with {count_of(count)}, the row is within both limits."
     :impossible =>
