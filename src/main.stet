@@ -9,9 +9,10 @@ import ./limits { Limits }
 import ./merge
 import ./protocol
 import ./report { Report }
-import ./row { Reading }
+import ./row { Rack, Reading }
 import ./runner
 import ./search
+import ./searched { Searched }
 
 // Plans new phases for the servers in a data-center row.
 type Command =
@@ -35,7 +36,41 @@ Options is cli.Cli {
   timeout as "--timeout DURATION"
 }
 
+// The report is true of the file's racks, and keeps every rule.
+spec fn is_true_of(report: Report, racks: [Rack], searches: [Searched], after: [Rack]) -> Bool {
+  searches.map(search => search.rack) == racks
+    and report.describes(racks, after)
+    and (report.verdict is :within_limits) == report.limits.hold_for(after)
+    and (every at, search in searches { merge.is_on_offer(search, after[at]) })
+    and if report.verdict is not :within_limits {
+      after == racks and every section in report.sections { section.moves.is_empty() }
+    }
+}
+
 fn plan_row(file: cli.File, options: Options) -> u8 {
+  // What's printed is a true report on the operator's file, under the operator's limits.
+  claim before io.write_stdout(output) {
+    last io.read_text(path, _) returned text
+      and path == file.path()
+      and last inventory.parse(parsed) returned racks
+      and parsed == text
+      and last runner.search_all(_, _) returned searches
+      and last merge.merge(_, _, _) returned plan
+      and last Report.text(printed) returned laid_out
+      and output == laid_out.bytes
+      and printed.limits == Limits { rating: options.rating, balance: options.balance_limit }
+      and is_true_of(printed, racks, searches, plan.racks)
+  }
+
+  // The exit code is 0 just when an OK was printed, and 1 just when a NO PLAN was.
+  claim (result == 0 or result == 1) == io.write_stdout returned _
+  claim if result <= 1 {
+    last Report.text(printed) returned _ and (result == 0) == (printed.verdict is :within_limits)
+  }
+
+  claim io.write_stdout.calls.size <= 1
+  claim never uses Stdout except [io.write_stdout]
+
   text = io.read_text(file.path()) catch e { return io.report(2, "rebalance: {e}") }
   racks = inventory.parse(text) catch e { return io.report(2, "rebalance: {file}: {e}") }
   breaker = Limits { rating: options.rating, balance: options.balance_limit }

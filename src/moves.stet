@@ -40,6 +40,8 @@ pub fn between(before: Rack, after: Rack) -> List<Move> {
     lead(result, before, after)
   }
 
+  claim if after == before { result.is_empty() }
+
   var moves = List<Move>()
   for at, server in before.servers {
     spec is_valid = row.has_distinct_servers(before) and row.keeps_servers(before, after)

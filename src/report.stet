@@ -33,6 +33,7 @@ spec fn Loads.are_of(self, racks: [Rack]) -> Bool {
 spec fn Section.describes(self, before: Rack, after: Rack) -> Bool {
   @rack == row.printed(before.name)
     and moves.lead(@moves, before, after)
+    and (after != before or @moves.is_empty())
     and @before.are_of([before])
     and @after.are_of([after])
 }
