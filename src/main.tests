@@ -1,6 +1,9 @@
 // These tests run the real main on a simulated machine, and its searches as processes there.
 import exec { Script }
+import random
 import server/scenarios { CommandResult, run_command, start_command }
+import ./electrician { amps_text }
+import ./row { Amps }
 
 // Runs a test's commands on a machine that has these servers in row.csv.
 fn with_row(servers: Str, scene: fn()) {
@@ -57,6 +60,52 @@ test "a rack whose search fails stays as it is, and the rest are planned" with s
     expect run.exit_code == 0 and moves_in(run).size == 1
     expect run.stdout.starts_with("Rack r1: no moves, as its search failed\n")
     expect run.stdout.contains("Failed searches:\n  r1 {failure}\n\n")
+  })
+}
+
+// The racks take turns, so that no rack's lines are all together.
+fn lines_for(racks: [Rack]) -> Text {
+  var lines = List<Text>()
+  for turn in 0..racks.sum(rack => rack.servers.size) {
+    for rack in racks {
+      server = rack.servers.get(turn) else continue
+      names = [rack.name, server.name].map(name => "\"{name.replace("\"", "\"\"")}\"").join(",")
+      fixed = if server.is_fixed { "yes" } else { "no" }
+      lines.push("{names},{amps_text(server.draw.units)},{server.phase.label},{fixed}")
+    }
+  }
+
+  lines.join("\n")
+}
+
+test "for any file, carrying out what's printed gives the merged plan" (seed: u64) with scenarios {
+  var rng = random.new(seed)
+  racks = electrician.awkward_row(edit rng)
+  (rating, balance) = electrician.limits_for(edit rng, racks)
+  hung = min(rng.below(3), racks.size)
+  options =
+    "--rating {amps_text(rating)} --balance-limit {amps_text(balance)} --jobs {1 + rng.below(4)}"
+
+  breaker = Limits { rating: Reading(Amps.units(rating)), balance: Reading(Amps.units(balance)) }
+  searches = List.filled_by(racks.size, at => {
+    plans = search.propose(racks[at], breaker.rack_tolerance(racks))
+    Searched(
+      racks[at],
+      if at < hung { :timed_out } else { :exited(0) },
+      protocol.write_plans(plans),
+    )
+  })
+
+  plan = merge.merge(searches, breaker)
+  with_row(lines_for(racks), () => {
+    for _ in 0..hung {
+      Exec.register_once("/proc/self/exe", Script { steps: [:sleep(1h)] })
+    }
+
+    run = run_command("plan row.csv {options} --timeout 2s")
+    outcome = electrician.carry_out(run.stdout, racks, rating, balance)
+    expect outcome.racks == plan.racks and outcome.failed == List.filled_by(hung, at => at)
+    expect run.exit_code == if outcome.is_ok { 0 } else { 1 }
   })
 }
 

@@ -1,4 +1,7 @@
+import random
+import ./electrician
 import ./protocol
+import ./row { Phase, Reading, Wiring }
 import ./samples { rack_of, wiring_of }
 
 const breaker = Limits { rating: 20, balance: 2.5 }
@@ -58,4 +61,34 @@ test "a name can't forge a line of the report" {
   plan = Plan { verdict: :within_limits, racks: [rack.rewired([:b]), rack] }
   report = Report(searches, plan, breaker).text()
   expect report.count("\nOK") == 1 and report.count("\n  move") == 1
+}
+
+test "carrying out the printed moves gives the plan and the printed loads" (seed: u64) {
+  var rng = random.new(seed), searches = List<Searched>(), failed = List<Int>()
+  racks = electrician.awkward_row(edit rng)
+  for at, rack in racks {
+    var plans = List<Wiring>()
+    for _ in 0..rng.below(4) {
+      plans.push(rack.servers.map(server => if server.is_fixed {
+        server.phase
+      } else {
+        Phase.all[rng.below(3)]
+      }))
+    }
+
+    if plans.is_empty() { failed.push(at) }
+    searches.push(
+      Searched(
+        rack,
+        if plans.is_empty() { :timed_out } else { :exited(0) },
+        protocol.write_plans(plans),
+      )
+    )
+  }
+
+  (rating, balance) = electrician.limits_for(edit rng, racks)
+  limits = Limits { rating: Reading(Amps.units(rating)), balance: Reading(Amps.units(balance)) }
+  plan = merge.merge(searches, limits)
+  expect electrician.carry_out(Report(searches, plan, limits).text(), racks, rating, balance)
+    == electrician.Outcome { racks: plan.racks, failed, is_ok: plan.verdict is :within_limits }
 }

@@ -1,0 +1,153 @@
+// Reads a printed report and carries it out, as an electrician would. It shares no code with the
+// report, and expects every line to be true of the row in front of it.
+import random
+import ./row { Amps, Phase, Rack, Reading, Server }
+import ./samples { peak, spread, totals }
+
+// `racks` is the row after the moves, and `failed` has the positions of the racks listed as failed.
+pub data Outcome { racks: List<Rack>, failed: List<Int>, is_ok: Bool }
+
+type Page { lines: List<Text>, at: Int = 0 }
+
+// Takes the next line if it starts with the prefix, and returns the rest of it.
+fn Page.next_after(edit self, prefix: Str) -> Text? {
+  rest: Text = try (try @lines.get(@at)).strip_prefix(prefix)
+  @at += 1
+  rest
+}
+
+fn Page.expect_words(edit self, words: Str) {
+  expect @lines[@at].words().list().join(" ") == words
+  @at += 1
+}
+
+fn Page.expect_loads(edit self, before: [Rack], after: [Rack]) {
+  @expect_words("amps phase A phase B phase C spread")
+  @expect_words("before {loads_text(before)}")
+  @expect_words("after {loads_text(after)}")
+  @expect_words("")
+}
+
+fn loads_of(racks: [Rack]) -> [Int; 3] {
+  var loads = [0; 3]
+  for rack in racks {
+    for at, load in totals(rack, rack.wiring()) { loads[at] += load }
+  }
+
+  loads
+}
+
+fn loads_text(racks: [Rack]) -> Text {
+  loads = loads_of(racks)
+  [loads[0], loads[1], loads[2], spread(loads)].map(load => amps_text(load)).join(" ")
+}
+
+pub fn amps_text(milliamps: Int) -> Text { "{milliamps / 1000}.{(milliamps % 1000).zero_pad(3)}" }
+
+fn label(name: Str) -> Text { name.replace("\n", "\u{fffd}") }
+
+fn count_text(count: Int) -> Text {
+  match count {
+    0 => "no moves"
+    1 => "1 move"
+    else => "{count} moves"
+  }
+}
+
+// Makes the move in a line that ends as in "web (1.000 A) from phase A to B".
+fn make_move(edit rack: Rack, line: Str) {
+  (name, some(details)) = line.cut_last('(') else panic("a move has a draw")
+  expect rack.servers.count(server => "{label(server.name)} " == name) == 1
+  edit server =
+    rack.servers.first_where(each => "{label(each.name)} " == name) else panic("it's there")
+
+  to = samples.wiring_of(details.last_bytes(1))[0]
+  from = "ABC"[Int(server.phase)..Int(server.phase) + 1]
+  expect details.starts_with("{amps_text(server.draw.units)} A) from phase {from} to ")
+  expect not server.is_fixed and to != server.phase
+  server.phase = to
+}
+
+// `rating` and `balance` are in milliamps.
+pub fn carry_out(report: Str, before: [Rack], rating: Int, balance: Int) -> Outcome {
+  var page = Page { lines: report.lines().map(line => copy line) }, racks = copy before, moves = 0
+  for edit rack in racks {
+    found = copy rack
+    summary = page.next_after("Rack {label(rack.name)}: ") else panic("each rack has a heading")
+    var count = 0
+    while page.next_after("  move ") is some(line) {
+      make_move(edit rack, line)
+      count += 1
+    }
+
+    expect summary.starts_with(count_text(count))
+    page.expect_loads([found], [rack])
+    moves += count
+  }
+
+  page.expect_words("Row: rating {amps_text(rating)} A, balance limit {amps_text(balance)} A")
+  page.expect_loads(before, racks)
+
+  none_failed = page.next_after("Failed searches:") == " none"
+  var failed = List<Int>()
+  for at, rack in racks {
+    if page.next_after("  {label(rack.name)} timed out") is not none { failed.push(at) }
+  }
+
+  expect none_failed == failed.is_empty() and failed.all(at => racks[at] == before[at])
+  page.expect_words("")
+
+  is_ok = peak(loads_of(racks)) <= rating and spread(loads_of(racks)) <= balance
+  if is_ok {
+    page.expect_words("OK: with {count_text(moves)}, the row is within both limits.")
+  } else {
+    expect page.next_after("NO PLAN: ") is not none and moves == 0
+  }
+
+  expect page.at == page.lines.size
+  Outcome { racks, failed, is_ok }
+}
+
+// Some of these pass for parts of a report, or need quotes in a file.
+const awkward_names: [Str] = [
+  "web",
+  "Web",
+  "web (1.000 A) from phase A to B",
+  "db\n  move web",
+  "Rack r1: 1 move",
+  "\"é\", old",
+]
+
+fn some_names(edit rng: random.Rng, most: Int) -> List<Text> {
+  var names: List<Text> = awkward_names.map(name => copy name)
+  rng.shuffle(edit names)
+  names.first_items(1 + rng.below(most))
+}
+
+// A row whose racks share server names, with draws on one of several scales.
+pub fn awkward_row(edit rng: random.Rng) -> List<Rack> {
+  scale = rng.choice([4, 10_000, 60_000_000]) else panic("there are scales")
+  var racks = List<Rack>()
+  for rack in some_names(edit rng, 4) {
+    var servers = List<Server>()
+    for name in some_names(edit rng, 4) {
+      draw = Reading(Amps.units(rng.below(scale)))
+      servers.push(Server {
+        name,
+        draw,
+        phase: Phase.all[rng.below(3)],
+        is_fixed: rng.below(4) == 0,
+      })
+    }
+
+    racks.push(Rack { name: rack, servers })
+  }
+
+  racks
+}
+
+// A rating and a balance limit, in milliamps, that the row may or may not be able to meet.
+pub fn limits_for(edit rng: random.Rng, racks: [Rack]) -> (Int, Int) {
+  total = loads_of(racks).sum()
+  (total / 3 + rng.below(total / 2 + 1), rng.below(total / 2 + 1))
+}
