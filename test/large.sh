@@ -1,6 +1,6 @@
 #!/bin/sh
 # Plans large rows with the built program, $PROGRAM, then carries out the printed moves on the file
-# and checks the result against the limits.
+# and checks the result against the limits and the printed loads, and that no rack is worse off.
 set -eu
 
 # check_row RACKS SERVERS RATING BALANCE_LIMIT
@@ -17,26 +17,55 @@ check_row() {
   "$PROGRAM" plan row.csv --rating "$3" --balance-limit "$4" --timeout 1m > out 2> log
   grep -qx 'Failed searches: none' out
 
-  awk -F '[ ,:]+' -v rating="$3" -v limit="$4" '
+  awk -F '[ ,:]+' -v rating="$3" -v limit="$4" -v racks="$1" '
     function refuse(why) { print why; exit 1 }
+    function max(x, y) { return x > y ? x : y }
+    function peak(of) { return max(load[of, "A"], max(load[of, "B"], load[of, "C"])) }
+    function lightest(of) { return -max(-load[of, "A"], max(-load[of, "B"], -load[of, "C"])) }
+    function spread(of) { return peak(of) - lightest(of) }
+    function add(to, on, milliamps) {
+      load[to, on] += milliamps
+      load["row", on] += milliamps
+    }
+    function amps(milliamps) { return sprintf("%.3f", milliamps / 1000) }
+    function loads(of) {
+      return amps(load[of, "A"]) " " amps(load[of, "B"]) " " amps(load[of, "C"]) " " \
+        amps(spread(of))
+    }
+    function expect_line(actual) {
+      if (actual != $3 " " $4 " " $5 " " $6) refuse(place " has " actual ", but the report says" $0)
+    }
+
     FILENAME == "row.csv" {
-      if (FNR > 1) { draw[$1, $2] = int($3 * 1000 + 0.5); phase[$1, $2] = $4; fixed[$1, $2] = $5 }
+      if (FNR == 1) next
+      draw[$1, $2] = int($3 * 1000 + 0.5); phase[$1, $2] = $4; fixed[$1, $2] = $5
+      add($1, $4, draw[$1, $2])
       next
     }
-    $1 == "Rack" { rack = $2 }
-    $2 == "move" {
-      if (fixed[rack, $3] != "no" || phase[rack, $3] != $8) refuse("a bad move: " $0)
-      phase[rack, $3] = $10
+    FNR == 1 { row_before = loads("row") }
+    $1 == "Rack" {
+      place = $2; before = loads(place); old_peak = peak(place); old_spread = spread(place)
     }
-    $2 == "after" { printed = $3 " " $4 " " $5 }
-    END {
-      for (server in draw) load[phase[server]] += draw[server]
-      for (p in load) {
-        if (load[p] > rating * 1000) refuse("phase " p " is over the rating")
-        for (q in load) if (load[p] - load[q] > limit * 1000) refuse("the row is out of balance")
+    $1 == "Row" { place = "row"; before = row_before }
+    $2 == "move" {
+      if (fixed[place, $3] != "no" || phase[place, $3] != $8) refuse("a bad move: " $0)
+      phase[place, $3] = $10
+      add(place, $8, -draw[place, $3])
+      add(place, $10, draw[place, $3])
+    }
+    $2 == "before" { expect_line(before) }
+    $2 == "after" {
+      expect_line(loads(place))
+      if (seen[place]++) refuse(place " is listed twice")
+      if (place != "row" && (peak(place) > old_peak || spread(place) > old_spread)) {
+        refuse(place " is worse off")
       }
-      actual = sprintf("%.3f %.3f %.3f", load["A"] / 1000, load["B"] / 1000, load["C"] / 1000)
-      if (actual != printed) refuse("the report says " printed ", but the moves give " actual)
+      tables++
+    }
+    END {
+      if (tables != racks + 1) refuse("the report has " tables " tables of loads")
+      if (peak("row") > rating * 1000) refuse("a phase is over the rating")
+      if (spread("row") > limit * 1000) refuse("the row is out of balance")
     }' row.csv out
 }
 
