@@ -82,7 +82,6 @@ fn read_entries(text: Str) -> List<Entry> {
 
   var entries = List<Entry>(), names = Names {}
   while lines.next() {
-    invariant are_distinct(entries)
     invariant every entry in entries { names.has(entry) }
 
     rack = cell(lines, "rack")

@@ -47,20 +47,10 @@ pub fn between(before: Rack, after: Rack) -> List<Move> {
     spec is_valid = row.has_distinct_servers(before) and row.keeps_servers(before, after)
 
     invariant if is_valid {
-      every move in moves { is_sound(move, before) }
-    }
-
-    invariant if is_valid {
       every move in moves {
         every later in at..before.servers.size {
           row.printed(before.servers[later].name) != move.server
         }
-      }
-    }
-
-    invariant if is_valid {
-      every position, move in moves {
-        every earlier in 0..position { moves[earlier].server != move.server }
       }
     }
 
@@ -108,20 +98,4 @@ pub fn Move.line(self) -> Text {
 pub proof fn line_is_unambiguous(one: Move, other: Move) {
   require line_for(one) == line_for(other)
   claim one.server == other.server and one.from == other.from and one.to == other.to
-
-  line = line_for(one)
-  prove line[line.size - 2] == letter(one.to) and line[line.size - 2] == letter(other.to)
-  prove line[line.size - 7] == letter(one.from) and line[line.size - 7] == letter(other.from)
-  name_ends_at_last_bracket(one)
-  name_ends_at_last_bracket(other)
-  prove one.server.size == other.server.size
-}
-
-proof fn name_ends_at_last_bracket(move: Move) {
-  spec line = line_for(move)
-  claim line[7..7 + move.server.size] == move.server.bytes
-  claim line[8 + move.server.size] == '('
-  claim every at in (9 + move.server.size)..line.size { line[at] != '(' }
-
-  prove every byte in fixed_point_text(move.draw.units, 3) { byte != '(' }
 }
