@@ -76,12 +76,18 @@ spec fn are_distinct(entries: [Entry]) -> Bool {
 fn read_entries(text: Str) -> List<Entry> {
   claim if succeeds { are_distinct(result) }
 
+  // It reads to the end of the file, and each line that it reads gives one entry.
+  claim if succeeds {
+    last next_line returned false and result.size == next_line.calls.size - 1
+  }
+
   var lines = csv.named_reader(text, ',')
   lines.rename_columns(name => name.trim().lower_ascii())
   if columns.any(column => not lines.names.has(column)) { fail invalid(lines, :missing_column) }
 
   var entries = List<Entry>(), names = Names {}
-  while lines.next() {
+  while next_line(edit lines) {
+    invariant entries.size == next_line.calls.size
     invariant every entry in entries { names.has(entry) }
 
     rack = cell(lines, "rack")
@@ -94,6 +100,9 @@ fn read_entries(text: Str) -> List<Entry> {
   if entries.is_empty() { fail invalid(lines, :no_servers) }
   entries
 }
+
+// The claims count these calls, since the reader's own also take in the header.
+fn next_line(edit lines: csv.Reader) -> Bool { lines.next() }
 
 // The names that the file has used so far, each under the way that it's printed.
 type Names { racks: Map<Text, Text> = Map(), servers: Map<(Text, Text), Text> = Map() }
