@@ -17,7 +17,13 @@ pub data Server { name: Text, draw: Reading, phase: Phase, is_fixed: Bool }
 pub data Rack { name: Text, servers: List<Server> }
 
 // A name as the report prints it. All control characters come out the same, so two names can too.
-pub fn printed(name: Str) -> Text { printf.replace_control_chars(name) }
+pub fn printed(name: Str) -> Text {
+  // It can't start a line of its own, and an ordinary name is left as it is.
+  claim every byte in result.bytes { byte >= ' ' }
+  claim result == name or name.chars.remaining().any(char => char.is_unsafe_to_print())
+
+  printf.replace_control_chars(name)
+}
 
 // No two of the rack's servers are printed alike.
 pub spec fn has_distinct_servers(rack: Rack) -> Bool {
