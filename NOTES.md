@@ -11,6 +11,7 @@
 4. Every server ends on exactly one phase. None is lost or counted twice.
 5. A server that I marked fixed never moves.
 6. A rack whose search timed out, crashed or returned a malformed plan stays as it is.
+7. The report is about every line of my file, and making its moves gives the loads that it prints.
 
 ## Other rules
 **The file**

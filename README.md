@@ -42,15 +42,24 @@ The limits hold once all the moves are made. The list isn't put in an order that
 It exits with 0 if the plan meets both limits, even if some searches failed, with 1 if there's no plan, with 2 for a wrong file or option, and with 3 if the report couldn't be written.
 
 ## What's proved, checked and tested
-**Proved** of the merged plan, whatever the searches print:
-- It has each server that the merge was given, in its own rack, with its own draw and on exactly one phase.
-- A fixed server doesn't move.
-- A rack stays as it is unless its search exited cleanly with plans that give each server one phase and move no fixed one.
-- If the verdict is NO PLAN, nothing moves, and the current wiring really does break a limit.
+**Proved** of any report that `plan` prints, whatever the file holds and whatever the searches print:
+- It's about the file that was named, and the limits that were given.
+- No line of the file is skipped. Each gives one server, and the racks have just those servers. Each rack is there once.
+- No two racks are printed alike, and nor are two servers of a rack. An ordinary name is printed as it is.
+- Making the listed moves, by the printed names, gives the merged plan. Each move has its server's draw and the phase that it's on now, and no server is listed twice. Moves of different servers, or between different phases, never print as the same line.
+- Every server ends in its own rack, with its own draw and on exactly one phase. A fixed server doesn't move.
+- The loads and spreads that go into the tables are those before and after the moves, for each rack and for the row.
+- A rack gets one of its own search's plans whole, or no moves. It gets none unless that search exited cleanly, with plans that give each server one phase and move no fixed one. Such plans are never refused as malformed.
+- If the verdict is NO PLAN, no move is listed, and the current wiring really does break a limit.
+- It exits with 0 just when it has printed an OK, and with 1 just when it has printed a NO PLAN.
 
-**Checked on every run:** before a plan is called OK, the row's loads are added up again, exactly, and compared with the rating and the balance limit. It's proved that this check is right and can't be skipped. If the picked plans ever failed it, the program would stop with no report.
+**Checked on every run:** before a plan is called OK, the row's loads are added up again, exactly, and compared with the rating and the balance limit. It's proved that this check is right and can't be skipped, and that it's made on the row that the listed moves give. If the picked plans ever failed it, the program would stop with no report.
 
-**Only tested:**
+**Only tested,** since the proofs stop here:
+- Reading the options, splitting the file into lines and cells, and reading a line's names, draw, phase and fixed mark. Generated files check that a valid file is accepted, and that each server is just as its line says.
+- Running and timing the processes, sending each its rack, telling whose output and exit status is whose, and the log. Scripts time out and kill real searches.
 - That a plan is found when some choice of the racks' plans fits, and that it's the best choice. The searches and the merge are compared with brute force on small inputs.
 - That a search leaves no rack worse off.
-- Reading the file, running and timing the processes, handing each rack's result to the merge, the log and the printed report. Scripts time out and kill real searches, and check the printed moves for rows of up to 2,000 racks.
+- Laying out the tables, the words after a rack's name, and the list of failed searches. On generated rows, a separate reader carries out the printed report, and checks its moves, loads, counts, timeouts and verdict. A script checks the moves and loads for rows of up to 2,000 racks.
+
+The proofs are about runs that get as far as a report. They don't rule out a crash or a hang.
