@@ -47,12 +47,14 @@ pub fn parse(text: Str) -> List<Rack> {
 
   claim if succeeds { row.has_distinct_names(result) }
 
-  racks_of(read_entries(text))
+  listed = read_entries(text)
+  racks = racks_of(listed)
+  proof names_stay_distinct(racks, listed)
+  racks
 }
 
 fn racks_of(entries: [Entry]) -> List<Rack> {
   claim are_racks_of(result, entries)
-  claim if are_distinct(entries) { row.has_distinct_names(result) }
 
   groups = entries.group_by(entry => entry.rack)
   groups.entry_list()
@@ -71,6 +73,27 @@ spec fn are_distinct(entries: [Entry]) -> Bool {
   every at, entry in entries {
     every earlier in 0..at { are_told_apart(entries[earlier], entry) }
   }
+}
+
+proof fn names_stay_distinct(racks: [Rack], entries: [Entry]) {
+  require are_racks_of(racks, entries), are_distinct(entries)
+  claim row.has_distinct_names(racks)
+
+  // Without this step, the proof needs a long search.
+  prove every rack in racks { row.has_distinct_servers(rack) } by {
+    servers_stay_distinct(rack, entries)
+  }
+}
+
+proof fn servers_stay_distinct(rack: Rack, entries: [Entry]) {
+  spec own = entries.filter(entry => entry.rack == rack.name)
+
+  require are_distinct(entries), rack.servers == own.map(entry => entry.server)
+
+  claim row.has_distinct_servers(rack)
+
+  // Entries of one rack can only be told apart by their servers' names.
+  prove are_distinct(own) and every entry in own { entry.rack == rack.name }
 }
 
 fn read_entries(text: Str) -> List<Entry> {
