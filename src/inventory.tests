@@ -145,3 +145,8 @@ test "every line of a valid file becomes one server, in its own rack" (
     expect parse(file_of(listing, seed)) fails Invalid { problem: :repeated_server, .. }
   }
 }
+
+test "two ditto marks can't hide a server's line" {
+  file = "rack,server,amps,phase,fixed,note\nr1,a,5,A,no,new\nr1,b,5,B,no,\"\nr1,c,500,C,no,\"\n"
+  expect parse(file) fails Invalid { line: 3, .. }
+}
