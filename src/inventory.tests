@@ -150,3 +150,34 @@ test "two ditto marks can't hide a server's line" {
   file = "rack,server,amps,phase,fixed,note\nr1,a,5,A,no,new\nr1,b,5,B,no,\"\nr1,c,500,C,no,\"\n"
   expect parse(file) fails Invalid { line: 3, .. }
 }
+
+// A cell as someone might type it, who doesn't know that quotes mean something in CSV.
+fn carelessly_typed(edit rng: random.Rng, cell: Str) -> Text {
+  match rng.below(12) {
+    0 => "\""
+    1 => "\"{cell}"
+    2 => "{cell}\""
+    else => cell
+  }
+}
+
+test "whatever quotes stray into a file, it's refused or has a server for each line" (seed: u64) {
+  var rng = random.new(seed), order: List<Int> = [0, 1, 2, 3, 4, 5]
+  for _ in 0..200 {
+    rng.shuffle(edit order)
+    count = 1 + rng.below(3)
+    var file = ""
+    for line in 0..=count {
+      cells = if line == 0 { "rack server amps phase fixed note" } else { "r1 s{line} 5 A no 2U" }
+      for position, column in order {
+        cell = cells.words().list()[column]
+        is_free_text = column == 5 or (line > 0 and column <= 1)
+        file.add(if is_free_text { carelessly_typed(edit rng, cell) } else { cell })
+        file.add(if position == 5 { "\n" } else { "," })
+      }
+    }
+
+    racks = parse(file) catch _ { continue }
+    expect racks.sum(rack => rack.servers.size) == count
+  }
+}
