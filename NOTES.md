@@ -19,6 +19,7 @@
 - A load that's exactly at a limit meets it.
 - Columns may come in any order, and others are ignored. Case doesn't matter in column names, phases, or yes and no, but it does in the names of racks and servers. Spaces around a cell are dropped.
 - A server's name has to be unique in its rack, and may be used again in another. A blank `fixed` is refused, and so is a file with no servers.
+- A quoted cell may have several lines. But two stray quotes, such as ditto marks, could hide a server that way. So the file is refused if such a record has a second phase in it and a whole line's commas inside quotes, or if such a header has a phase in it.
 - A control character or a direction mark in a name is printed as U+FFFD. A file is refused if two racks, or two servers of one rack, would then be printed alike, since a move could be made on the wrong one.
 
 **The searches**

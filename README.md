@@ -44,7 +44,7 @@ It exits with 0 if the plan meets both limits, even if some searches failed, wit
 ## What's proved, checked and tested
 **Proved** of any report that `plan` prints, whatever the file holds and whatever the searches print:
 - It's about the file that was named, and the limits that were given.
-- No line of the file is skipped. Each gives one server, and the racks have just those servers. Each rack is there once.
+- No CSV record of the file is skipped. Each gives one server, and the racks have just those servers. Each rack is there once.
 - No two racks are printed alike, and nor are two servers of a rack. An ordinary name is printed as it is.
 - Making the listed moves, by the printed names, gives the merged plan. Each move has its server's draw and the phase that it's on now, and no server is listed twice. Moves of different servers, or between different phases, never print as the same line.
 - Every server ends in its own rack, with its own draw and on exactly one phase. A fixed server doesn't move.
@@ -56,7 +56,7 @@ It exits with 0 if the plan meets both limits, even if some searches failed, wit
 **Checked on every run:** before a plan is called OK, the row's loads are added up again, exactly, and compared with the rating and the balance limit. It's proved that this check is right and can't be skipped, and that it's made on the row that the listed moves give. If the picked plans ever failed it, the program would stop with no report.
 
 **Only tested,** since the proofs stop here:
-- Reading the options, splitting the file into lines and cells, and reading a line's names, draw, phase and fixed mark. Generated files check that a valid file is accepted, and that each server is just as its line says.
+- Reading the options, splitting the file into records and cells, and reading a record's names, draw, phase and fixed mark. Generated files check that a valid file is accepted, that each server is just as its line says, and that stray quotes can't hide a line.
 - Running and timing the processes, sending each its rack, telling whose output and exit status is whose, and the log. Scripts time out and kill real searches.
 - That a plan is found when some choice of the racks' plans fits, and that it's the best choice. The searches and the merge are compared with brute force on small inputs.
 - That a search leaves no rack worse off.

@@ -15,6 +15,7 @@ pub table Problem | message: LogLine {
   bad_fixed       | "fixed has to be yes or no"
   repeated_server | "this rack already has a server of that name"
   look_alike      | "a name differs from an earlier one only in characters that can't be printed"
+  hidden_line     | "a quote isn't closed until a later line, and seems to hide a server's line"
 }
 
 Invalid is Shown {
@@ -105,6 +106,7 @@ fn read_entries(text: Str) -> List<Entry> {
   }
 
   var lines = csv.named_reader(text, ',')
+  if header_hides_a_line(lines.names) { fail invalid(lines, :hidden_line) }
   lines.rename_columns(name => name.trim().lower_ascii())
   if columns.any(column => not lines.names.has(column)) { fail invalid(lines, :missing_column) }
 
@@ -113,6 +115,7 @@ fn read_entries(text: Str) -> List<Entry> {
     invariant entries.size == next_line.calls.size
     invariant every entry in entries { names.has(entry) }
 
+    if hides_a_line(lines.row) { fail invalid(lines, :hidden_line) }
     rack = cell(lines, "rack")
     server = parse_server(lines)
     if rack.is_empty() or server.name.is_empty() { fail invalid(lines, :blank_name) }
@@ -126,6 +129,25 @@ fn read_entries(text: Str) -> List<Entry> {
 
 // The claims count these calls, since the reader's own also take in the header.
 fn next_line(edit lines: csv.Reader) -> Bool { lines.next() }
+
+const cell_ends = ascii_set(",\n")
+
+// Two stray quotes, such as ditto marks, make one cell of all that's between them, and that's valid
+// CSV. Unlike a note of several lines, it brings in a whole line's commas, and a second phase.
+fn hides_a_line(cells: [Text]) -> Bool {
+  spans_lines(cells)
+    and cells.sum(text => text.count(",")) >= cells.size - 1
+    and phases_in(cells) > 1
+}
+
+// Commas prove nothing here, since a line that runs on from the header adds to its columns.
+fn header_hides_a_line(names: [Text]) -> Bool { spans_lines(names) and phases_in(names) > 0 }
+
+fn spans_lines(cells: [Text]) -> Bool { cells.any(text => text.has('\n')) }
+
+fn phases_in(cells: [Text]) -> Int {
+  cells.join(",").split_in(cell_ends).count(part => phase_of(part.trim()) is not none)
+}
 
 // The names that the file has used so far, each under the way that it's printed.
 type Names { racks: Map<Text, Text> = Map(), servers: Map<(Text, Text), Text> = Map() }
@@ -145,7 +167,7 @@ fn Names.add(edit self, rack: Str, server: Str) -> Problem? {
 fn parse_server(lines: csv.Reader) -> Server {
   amps = Amps.read(cell(lines, "amps")) else fail invalid(lines, :bad_amps)
   draw = Reading.of(amps) else fail invalid(lines, :bad_amps)
-  phase = Phase.from_name(cell(lines, "phase").lower_ascii()) else fail invalid(lines, :bad_phase)
+  phase = phase_of(cell(lines, "phase")) else fail invalid(lines, :bad_phase)
 
   // A blank is refused, since a guess could move a server that has to stay.
   is_fixed = match cell(lines, "fixed").lower_ascii() {
@@ -156,6 +178,8 @@ fn parse_server(lines: csv.Reader) -> Server {
 
   Server { name: cell(lines, "server"), draw, phase, is_fixed }
 }
+
+fn phase_of(text: Str) -> Phase? { Phase.from_name(text.lower_ascii()) }
 
 fn cell(lines: csv.Reader, column: Str) -> Text {
   (lines.get(column) else panic("the header has every column")).trim()

@@ -148,7 +148,28 @@ test "every line of a valid file becomes one server, in its own rack" (
 
 test "two ditto marks can't hide a server's line" {
   file = "rack,server,amps,phase,fixed,note\nr1,a,5,A,no,new\nr1,b,5,B,no,\"\nr1,c,500,C,no,\"\n"
-  expect parse(file) fails Invalid { line: 3, .. }
+  expect parse(file) fails Invalid { line: 3, problem: :hidden_line }
+}
+
+test "nor can a quote that's left open in the header" {
+  lines = each(
+    "\"\nr1,a,5,A,no,2U\"\nr1,b,5,A,no,2U",
+    "\"note\nr1\",a,5,A,no,2U\nr1,b,5,A,no,\"2U\nr1\",c,5,A,no,2U",
+  )
+  expect parse("rack,server,amps,phase,fixed,{lines}") fails Invalid {
+    line: 1,
+    problem: :hidden_line,
+  }
+}
+
+test "a note may have several lines, or many commas" {
+  note = each(
+    "feed:\nB",
+    "two feeds, A,\nand B",
+    "fans, disks, cards,\nrails, cables, lid",
+    "a,b,c,d,e,f",
+  )
+  expect parse("rack,server,amps,phase,fixed,\"last\nnote\"\nr1,db,5,A,no,\"{note}\"\n").size == 1
 }
 
 // A cell as someone might type it, who doesn't know that quotes mean something in CSV.
