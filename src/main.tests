@@ -47,6 +47,25 @@ test "a row that can't meet the limits is left as it is" with scenarios {
   })
 }
 
+test "moves that would overload the breaker partway come with a caution" with scenarios {
+  // Each phase has 8 A now, and will again, but either move alone puts 12 A on one.
+  with_row("r1,a,4,A,no\nr1,b,4,A,no\nr1,c,4,C,yes\nr2,a,4,B,no\nr2,b,4,B,no\nr2,c,4,C,yes", () => {
+    run = run_command("plan row.csv --rating 8 --balance-limit 0")
+    expect run.exit_code == 0 and moves_in(run).size == 2
+    expect run.stdout.ends_with("""
+      Failed searches: none
+
+      CAUTION: partway through these moves, the breaker could be over its rating.
+        phase A could carry 12.000 A
+        phase B could carry 12.000 A
+      To avoid that, take every listed server off its old phase before putting any on its new one.
+
+      OK: with 2 moves, the row is within both limits.
+
+      """)
+  })
+}
+
 test "a rack whose search fails stays as it is, and the rest are planned" with scenarios {
   (script, failure) = each(
     (Script { steps: [:sleep(3s)] }, "timed out"),
