@@ -28,6 +28,39 @@ fn Page.expect_loads(edit self, before: [Rack], after: [Rack]) {
   @expect_words("")
 }
 
+// A phase that the work could push over the rating has to be named, and no other.
+fn Page.expect_caution(edit self, before: [Rack], after: [Rack], rating: Int) {
+  var warnings = List<Text>()
+  for phase in Phase.all {
+    most = most_partway(before, after, phase)
+    if most > max(rating, loads_of(before)[Int(phase)]) {
+      warnings.push("phase {phase.label} could carry {amps_text(most)} A")
+    }
+  }
+
+  if warnings.is_empty() { return }
+  expect @next_after("CAUTION: ") is not none
+  for warning in warnings { @expect_words(warning) }
+  expect @next_after("To avoid that, ") is not none
+  @expect_words("")
+}
+
+// The most that a phase carries, with any set of the moves made and the rest still to make.
+fn most_partway(before: [Rack], after: [Rack], phase: Phase) -> Int {
+  var most = 0
+  for position, rack in before {
+    var wirings: List<List<Phase>> = [[]]
+    for at, server in rack.servers {
+      ends = [server.phase, after[position].servers[at].phase].list()
+      wirings = wirings.flat_map(wiring => ends.map(end => wiring + [end]))
+    }
+
+    most += wirings.map(wiring => totals(rack, wiring)[Int(phase)]).max() else panic("there's one")
+  }
+
+  most
+}
+
 fn loads_of(racks: [Rack]) -> [Int; 3] {
   var loads = [0; 3]
   for rack in racks {
@@ -96,6 +129,7 @@ pub fn carry_out(report: Str, before: [Rack], rating: Int, balance: Int) -> Outc
 
   expect none_failed == failed.is_empty() and failed.all(at => racks[at] == before[at])
   page.expect_words("")
+  page.expect_caution(before, racks, rating)
 
   is_ok = peak(loads_of(racks)) <= rating and spread(loads_of(racks)) <= balance
   if is_ok {
