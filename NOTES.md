@@ -3,6 +3,7 @@
 ## Open questions about the spec
 - **What does "if that isn't possible" cover?** The spec has each rack searched alone, and the merge pick among the results. So it's taken to mean that no choice among the racks' plans meets the limits. A wiring that no search proposed may still meet them, such as one that unbalances a rack to offset another. The report says only what was tried.
 - **Does a rack have a breaker of its own?** The spec gives no rating for one. To be safe, a search never proposes a plan that loads a rack's heaviest phase more than it's loaded now, or that widens the rack's spread.
+- **Must the limits hold while the moves are being made?** The spec only limits the merged plan, so the moves are listed by rack, and not in a safe order. The report has a CAUTION if any order could push a phase over the rating, and the exit code is still 0. Its advice has all the listed servers off at once. The alternative is an order that's safe one move at a time, but some plans have none.
 
 ## Rules that must always hold
 1. A plan never puts more on a phase of the row's breaker than its rating.
@@ -12,6 +13,7 @@
 5. A server that I marked fixed never moves.
 6. A rack whose search timed out, crashed or returned a malformed plan stays as it is.
 7. The report is about every line of my file, and making its moves gives the loads that it prints.
+8. If the moves could push a phase over the rating on the way, I'm warned.
 
 ## Other rules
 **The file**

@@ -37,7 +37,7 @@ The report has each rack's moves and loads, and then the row's loads, the search
 
     OK: with 3 moves, the row is within both limits.
 
-The limits hold once all the moves are made. The list isn't put in an order that keeps to them along the way.
+The limits hold once all the moves are made. The list isn't put in an order that keeps to them along the way. So if some of the moves, made before the rest, could push a phase over the rating, a CAUTION above the verdict says so. It's then safe to take every listed server off its old phase first, and only then put them on their new ones.
 
 It exits with 0 if the plan meets both limits, even if some searches failed, with 1 if there's no plan, with 2 for a wrong file or option, and with 3 if the report couldn't be written.
 
@@ -49,6 +49,7 @@ It exits with 0 if the plan meets both limits, even if some searches failed, wit
 - Making the listed moves, by the printed names, gives the merged plan. Each move has its server's draw and the phase that it's on now, and no server is listed twice. Moves of different servers, or between different phases, never print as the same line.
 - Every server ends in its own rack, with its own draw and on exactly one phase. A fixed server doesn't move.
 - The loads and spreads that go into the tables are those before and after the moves, for each rack and for the row.
+- If the moves, in any order, could push a phase over the rating and above its present load, the report has a CAUTION.
 - A rack gets one of its own search's plans whole, or no moves. It gets none unless that search exited cleanly, with plans that give each server one phase and move no fixed one. Such plans are never refused as malformed.
 - If the verdict is NO PLAN, no move is listed, and the current wiring really does break a limit.
 - It exits with 0 just when it has printed an OK, and with 1 just when it has printed a NO PLAN.
@@ -60,6 +61,6 @@ It exits with 0 if the plan meets both limits, even if some searches failed, wit
 - Running and timing the processes, sending each its rack, telling whose output and exit status is whose, and the log. Scripts time out and kill real searches.
 - That a plan is found when some choice of the racks' plans fits, and that it's the best choice. The searches and the merge are compared with brute force on small inputs.
 - That a search leaves no rack worse off.
-- Laying out the tables, the words after a rack's name, and the list of failed searches. On generated rows, a separate reader carries out the printed report, and checks its moves, loads, counts, timeouts and verdict. A script checks the moves and loads for rows of up to 2,000 racks.
+- Laying out the tables, the words after a rack's name, the list of failed searches, and the lines of a CAUTION. On generated rows, a separate reader carries out the printed report, and checks its moves, loads, counts, timeouts, caution and verdict. A script checks the moves and loads for rows of up to 2,000 racks.
 
 The proofs are about runs that get as far as a report. They don't rule out a crash or a hang.

@@ -3,6 +3,7 @@ import unicode
 import ./limits { Limits }
 import ./merge { Plan, Verdict }
 import ./moves { Move }
+import ./partway { Overload }
 import ./row { Amps, Rack }
 import ./searched { Outcome, Searched }
 
@@ -13,6 +14,7 @@ pub data Report {
   before: Loads,
   after: Loads,
   failures: Text,
+  overloads: List<Overload>,
   verdict: Verdict,
 }
 
@@ -39,12 +41,14 @@ spec fn Section.describes(self, before: Rack, after: Rack) -> Bool {
 }
 
 // Making the report's moves turns the one row into the other, and its loads are those two rows'.
+// It has every overload that could come about on the way.
 pub spec fn Report.describes(self, before: [Rack], after: [Rack]) -> Bool {
   @sections.size == before.size
     and after.size == before.size
     and (every at, section in @sections { section.describes(before[at], after[at]) })
     and @before.are_of(before)
     and @after.are_of(after)
+    and partway.are_all_listed(@overloads, before, after, @limits.rating)
 }
 
 pub fn Report.new(searches: [Searched], plan: Plan, breaker: Limits) -> Report {
@@ -55,12 +59,14 @@ pub fn Report.new(searches: [Searched], plan: Plan, breaker: Limits) -> Report {
     result.describes(searches.map(search => search.rack), plan.racks)
   }
 
+  current = searches.map(search => search.rack)
   Report {
     sections: List.filled_by(searches.size, at => section_for(searches[at], plan.racks[at])),
     limits: breaker,
-    before: loads_of(searches.map(search => search.rack)),
+    before: loads_of(current),
     after: loads_of(plan.racks),
     failures: failure_list(searches),
+    overloads: partway.overloads(current, plan.racks, breaker.rating),
     verdict: plan.verdict,
   }
 }
@@ -94,14 +100,14 @@ pub fn Report.text(self) -> Text {
     == @sections.flat_map(section => section.text().bytes)
       + "Row: rating {@limits.rating} A, balance limit {@limits.balance} A\n".bytes
       + load_table(@before, @after).bytes
-      + "\n{@failures}\n{verdict_line(@verdict, @move_count())}\n".bytes
+      + "\n{@failures}\n{caution(@overloads)}{verdict_line(@verdict, @move_count())}\n".bytes
 
   var text = ""
   for section in @sections { text.add(section.text()) }
 
   text.add("Row: rating {@limits.rating} A, balance limit {@limits.balance} A\n")
   text.add(load_table(@before, @after))
-  text.add("\n{@failures}\n{verdict_line(@verdict, @move_count())}\n")
+  text.add("\n{@failures}\n{caution(@overloads)}{verdict_line(@verdict, @move_count())}\n")
   text
 }
 
@@ -164,6 +170,17 @@ fn failure_of(outcome: Outcome) -> Text? {
     :crashed(crash) => "crashed ({crash})"
     :malformed(reason) => "returned a malformed plan ({reason.message})"
   }
+}
+
+fn caution(overloads: [Overload]) -> Text {
+  claim result.starts_with("CAUTION:") == not overloads.is_empty()
+
+  if overloads.is_empty() { return "" }
+  lines = overloads.map(each => "  phase {each.phase.label} could carry {each.most} A\n")
+  "CAUTION: partway through these moves, the breaker could be over its rating.\n"
+    + lines.join("")
+    + "To avoid that, take every listed server off its old phase before putting any on its new "
+    + "one.\n\n"
 }
 
 fn verdict_line(verdict: Verdict, count: Int) -> Text {
