@@ -44,6 +44,14 @@ test "names that the report couldn't tell apart are refused" {
   expect parse(header + lines) fails Invalid { line: 3, problem: :look_alike }
 }
 
+test "so is a name that passes for a fixed server's by a character that can't be seen" {
+  name = each("caf\u{e9}\u{200b}", "caf\u{e9}\u{a0}", "cafe\u{301}")
+  expect parse("{header}r1,caf\u{e9},5,A,yes\nr1,{name},5,A,no") fails Invalid {
+    line: 3,
+    problem: :look_alike,
+  }
+}
+
 test "servers in different racks may look alike" {
   expect parse("{header}r1,db\t1,5,A,yes\nr2,\"db\n1\",5,A,no").size == 2
 }
