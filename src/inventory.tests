@@ -210,3 +210,54 @@ test "whatever quotes stray into a file, it's refused or has a server for each l
     expect racks.sum(rack => rack.servers.size) == count
   }
 }
+
+// What a copy from a web page or another system can add to a name, without showing.
+const unseen: [Str] = [
+  "\u{ad}",
+  "\u{34f}",
+  "\u{200b}",
+  "\u{200d}",
+  "\u{2060}",
+  "\u{fe0f}",
+  "\u{feff}",
+]
+
+const spaces: [Str] = [" ", "\u{a0}", "\u{2009}", "\u{202f}", "\u{3000}"]
+
+fn any_of(edit rng: random.Rng, choices: [Str]) -> Text {
+  rng.choice(choices) else panic("there are choices")
+}
+
+// Another spelling of the name, which a person would read as the same.
+fn respelled(edit rng: random.Rng, name: Str) -> Text {
+  var spelling = any_of(edit rng, spaces).repeat(rng.below(2))
+  for char in name.chars {
+    spelling.add(match char {
+      ' ' => any_of(edit rng, spaces).repeat(1 + rng.below(2))
+      'é' => any_of(edit rng, ["\u{e9}", "e\u{301}"])
+      else => "{char}"
+    })
+
+    if rng.below(4) == 0 { spelling.add(any_of(edit rng, unseen)) }
+  }
+
+  spelling + any_of(edit rng, spaces).repeat(rng.below(2))
+}
+
+test "names are accepted just when a person could read them and tell them apart" (seed: u64) {
+  var rng = random.new(seed)
+  names: [Str] = ["", "café 1", "Café 1", "cafe 1", "café1", "café l"]
+  first = any_of(edit rng, names)
+  second = any_of(edit rng, names)
+  one = respelled(edit rng, first)
+  other = respelled(edit rng, second)
+
+  as_servers = "{header}r1,{one},5,A,yes\nr1,{other},5,A,no"
+  as_racks = "{header}{one},db,5,A,yes\n{other},db,5,A,no"
+  file = each(as_servers, as_racks)
+  if first == second or first.is_empty() or second.is_empty() {
+    expect parse(file) fails Invalid { .. }
+  } else {
+    expect parse(file).sum(rack => rack.servers.size) == 2
+  }
+}
