@@ -22,7 +22,7 @@
 - Columns may come in any order, and others are ignored. Case doesn't matter in column names, phases, or yes and no, but it does in the names of racks and servers. Spaces around a cell are dropped.
 - A server's name has to be unique in its rack, and may be used again in another. A blank `fixed` is refused, and so is a file with no servers.
 - A quoted cell may have several lines. But two stray quotes, such as ditto marks, could hide a server that way. So the file is refused if such a record has a second phase in it and a whole line's commas inside quotes, or if such a header has a phase in it.
-- A control character or a direction mark in a name is printed as U+FFFD. A file is refused if two racks, or two servers of one rack, would then be printed alike, since a move could be made on the wrong one.
+- A control character or a direction mark in a name is printed as U+FFFD. A file is refused if two racks, or two servers of one rack, would then look alike, since a move could be made on the wrong one. Names look alike if they differ only in invisible characters, in the kind or number of spaces, or in how an accent is encoded. A name with nothing visible is blank.
 
 **The searches**
 - A rack's first plan stops once the rack's spread is within its equal share of what the row can afford, so loose limits mean few moves or none. A rack that's outside its share gets moves even if the row already meets the limits.

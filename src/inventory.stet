@@ -1,5 +1,6 @@
 // Reads the operator's file, which is CSV with a line for each server.
 import csv
+import unicode
 import ./row { Amps, Phase, Rack, Reading, Server }
 
 const columns: [Str] = ["rack", "server", "amps", "phase", "fixed"]
@@ -14,7 +15,7 @@ pub table Problem | message: LogLine {
   bad_phase       | "phase has to be A, B or C"
   bad_fixed       | "fixed has to be yes or no"
   repeated_server | "this rack already has a server of that name"
-  look_alike      | "a name differs from an earlier one only in characters that can't be printed"
+  look_alike      | "a name differs from an earlier one only in ways that can't be seen"
   hidden_line     | "a quote isn't closed until a later line, and seems to hide a server's line"
 }
 
@@ -64,9 +65,9 @@ fn racks_of(entries: [Entry]) -> List<Rack> {
 
 spec fn are_told_apart(a: Entry, b: Entry) -> Bool {
   if a.rack == b.rack {
-    row.printed(a.server.name) != row.printed(b.server.name)
+    appearance(row.printed(a.server.name)) != appearance(row.printed(b.server.name))
   } else {
-    row.printed(a.rack) != row.printed(b.rack)
+    appearance(row.printed(a.rack)) != appearance(row.printed(b.rack))
   }
 }
 
@@ -118,7 +119,10 @@ fn read_entries(text: Str) -> List<Entry> {
     if hides_a_line(lines.row) { fail invalid(lines, :hidden_line) }
     rack = cell(lines, "rack")
     server = parse_server(lines)
-    if rack.is_empty() or server.name.is_empty() { fail invalid(lines, :blank_name) }
+    if appearance(rack).is_empty() or appearance(server.name).is_empty() {
+      fail invalid(lines, :blank_name)
+    }
+
     if names.add(rack, server.name) is some(problem) { fail invalid(lines, problem) }
     entries.push(Entry { rack, server })
   }
@@ -149,18 +153,25 @@ fn phases_in(cells: [Text]) -> Int {
   cells.join(",").split_in(cell_ends).count(part => phase_of(part.trim()) is not none)
 }
 
-// The names that the file has used so far, each under the way that it's printed.
+// What a person sees of a text, which leaves out invisible characters, the kind and number of
+// spaces, and how an accent is encoded.
+fn appearance(text: Str) -> Text {
+  visible = unicode.split_where(text, char => unicode.is_default_ignorable(char)).join("")
+  unicode.nfc(unicode.words(visible).join(" "))
+}
+
+// The names that the file has used so far, each under the way that it looks.
 type Names { racks: Map<Text, Text> = Map(), servers: Map<(Text, Text), Text> = Map() }
 
 spec fn Names.has(self, entry: Entry) -> Bool {
-  @racks.get(row.printed(entry.rack)) == entry.rack
-    and @servers.has((entry.rack, row.printed(entry.server.name)))
+  @racks.get(appearance(row.printed(entry.rack))) == entry.rack
+    and @servers.has((entry.rack, appearance(row.printed(entry.server.name))))
 }
 
 // The electrician finds a server by its printed names, so those mustn't fit any other.
 fn Names.add(edit self, rack: Str, server: Str) -> Problem? {
-  if @racks.get_or_insert(row.printed(rack), rack) != rack { return :look_alike }
-  earlier = try @servers.put((rack, row.printed(server)), server)
+  if @racks.get_or_insert(appearance(row.printed(rack)), rack) != rack { return :look_alike }
+  earlier = try @servers.put((rack, appearance(row.printed(server))), server)
   if earlier == server { :repeated_server } else { :look_alike }
 }
 
