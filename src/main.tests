@@ -39,6 +39,13 @@ test "like racks share their odd servers among the phases" with scenarios {
   })
 }
 
+test "a rack whose closest balance is over the rating gets a plan that isn't" with scenarios {
+  // The closest balance is 25, 20 and 20 A, but 24, 23 and 18 A meets both limits.
+  with_row([7, 8, 9, 11, 12, 18].map(amps => "r1,s{amps},{amps},A,no").join("\n"), () => {
+    expect run_command("plan row.csv --rating 24 --balance-limit 6").exit_code == 0
+  })
+}
+
 test "a row that can't meet the limits is left as it is" with scenarios {
   with_row(like_racks, () => {
     run = run_command("plan row.csv --rating 4.999 --balance-limit 20")
