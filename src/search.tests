@@ -1,4 +1,6 @@
 import random
+import ./limits { Limits }
+import ./row { Reading }
 import ./samples {
   Sample, SmallDraw, move_count, peak, rack_from, rack_of, spread, totals, wiring_of,
 }
@@ -22,13 +24,17 @@ fn every_wiring(rack: Rack) -> List<Wiring> {
   wirings
 }
 
-fn expect_best(rack: Rack, tolerance: Amps) {
+// Those that leave the rack no worse off.
+fn harmless_wirings(rack: Rack) -> List<Wiring> {
   now = totals(rack, rack.wiring())
-  harmless = every_wiring(rack).filter(wiring => {
+  every_wiring(rack).filter(wiring => {
     after = totals(rack, wiring)
     peak(after) <= peak(now) and spread(after) <= spread(now)
   })
+}
 
+fn expect_best(rack: Rack, tolerance: Amps) {
+  harmless = harmless_wirings(rack)
   found = best_wiring(rack, Goal { tolerance }).wiring
   expect harmless.has(found)
   found_rank = rank(rack, found, tolerance)
@@ -85,5 +91,30 @@ test "no plan moves a fixed server or leaves its rack worse off" (
   for plan in propose(rack, Amps(tolerance)) {
     after = totals(rack, plan)
     expect rack.allows(plan) and peak(after) <= peak(now) and spread(after) <= spread(now)
+  }
+}
+
+test "a lone rack is offered a plan for any limits that it can meet without harm" (seed: u64) {
+  var rng = random.new(seed)
+
+  // With these draws, about one rack in 40 has to trade balance for a lower peak.
+  for _ in 0..10 {
+    var servers = "{rng.below(200)}A! {rng.below(200)}B! {rng.below(200)}C!"
+    for _ in 0..3 { servers.add(" {100 + rng.below(100)}A") }
+    rack = rack_of(servers)
+    loads = harmless_wirings(rack).map(wiring => totals(rack, wiring))
+    lowest = loads.min_by(each => (peak(each), spread(each))) else panic("it may stay as it is")
+
+    for target in [lowest, loads[rng.below(loads.size)]] {
+      limits = Limits {
+        rating: Reading(Amps.units(peak(target))),
+        balance: Reading(Amps.units(spread(target))),
+      }
+
+      plans = propose(rack, limits.rack_tolerance([rack]))
+      expect plans.any(plan => {
+        peak(totals(rack, plan)) <= peak(target) and spread(totals(rack, plan)) <= spread(target)
+      })
+    }
   }
 }
