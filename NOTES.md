@@ -27,7 +27,7 @@
 **The searches**
 - A rack's first plan stops once the rack's spread is within its equal share of what the row can afford, so loose limits mean few moves or none. A rack that's outside its share gets moves even if the row already meets the limits.
 - A rack of up to 12 movable servers gets its best plan, in the fewest moves. A larger one gets the best found in a fixed amount of work, so the same input gives the same report unless a search fails.
-- Besides its first plan, a search offers up to six fallbacks: the closest balance, and plans that leave the rack's unevenness on other phases. If any of them is malformed, all are refused.
+- Besides its first plan, a search offers up to seven fallbacks: the closest balance, plans that leave the rack's unevenness on other phases, and the closest balance that keeps to the rack's share of the rating, or comes nearest to it. If any of them is malformed, all are refused.
 - A search's time limit runs from its own start. One that couldn't start is listed as crashed. A failed search isn't run again.
 
 **The merge**

@@ -33,9 +33,17 @@ pub fn Limits.rack_tolerance(self, racks: [Rack]) -> Amps {
   require not racks.is_empty()
 
   // The heaviest phase is above the average by at most two thirds of the spread.
-  headroom = Amps(@rating) * 3 - Phase.all.sum(phase => row.draw_on(racks, phase))
-  affordable = min(Amps(@balance), headroom.div(2, :down))
+  min(Amps(@balance), @headroom(racks).div(2, :down)).div(racks.size, :down)
+}
 
-  // A row that draws more than three phases can carry has nothing to share out.
-  max(affordable, 0).div(racks.size, :down)
+// Each rack's share of what the breaker has to spare, over all three phases.
+pub fn Limits.rack_headroom(self, racks: [Rack]) -> Amps {
+  require not racks.is_empty()
+
+  @headroom(racks).div(racks.size, :down)
+}
+
+// A row that draws more than three phases can carry has nothing to share out.
+fn Limits.headroom(self, racks: [Rack]) -> Amps {
+  max(Amps(@rating) * 3 - Phase.all.sum(phase => row.draw_on(racks, phase)), 0)
 }

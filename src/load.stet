@@ -21,6 +21,7 @@ pub fn Load.of_rack(rack: Rack) -> Load {
   load
 }
 
+pub fn Load.total(self) -> F64 { @a + @b + @c }
 pub fn Load.heaviest(self) -> F64 { max(@a, max(@b, @c)) }
 pub fn Load.lightest(self) -> F64 { min(@a, min(@b, @c)) }
 pub fn Load.spread(self) -> F64 { @heaviest() - @lightest() }

@@ -77,6 +77,7 @@ fn plan_row(file: cli.File, options: Options) -> u8 {
 
   searches = runner.search_all(racks, runner.Options {
     tolerance: breaker.rack_tolerance(racks),
+    headroom: breaker.rack_headroom(racks),
     time_limit: options.timeout,
     jobs: options.jobs else Process.cpu_count(),
   })
@@ -94,7 +95,8 @@ fn search_rack() -> u8 {
     return io.report(2, "rebalance search: {e}")
   }
 
-  Console.print(protocol.write_plans(search.propose(request.rack, request.tolerance)))
+  plans = search.propose(request.rack, request.tolerance, request.headroom)
+  Console.print(protocol.write_plans(plans))
   0
 }
 

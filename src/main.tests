@@ -114,7 +114,7 @@ test "for any file, carrying out what's printed gives the merged plan" (seed: u6
 
   breaker = Limits { rating: Reading(Amps.units(rating)), balance: Reading(Amps.units(balance)) }
   searches = List.filled_by(racks.size, at => {
-    plans = search.propose(racks[at], breaker.rack_tolerance(racks))
+    plans = search.propose(racks[at], breaker.rack_tolerance(racks), breaker.rack_headroom(racks))
     Searched(
       racks[at],
       if at < hung { :timed_out } else { :exited(0) },
@@ -172,7 +172,7 @@ test "a report that can't be written isn't a success" with scenarios {
 
 test "a search reads a rack and prints its plans" with scenarios {
   server = `{"name":"web","draw":2,"phase":"a","is_fixed":false}`
-  request = `{"tolerance":0,"rack":{"name":"r1","servers":[` + server + "]}}"
+  request = `{"tolerance":0,"headroom":0,"rack":{"name":"r1","servers":[` + server + "]}}"
   with_row("", () => {
     expect run_command("search", input: request)
       == CommandResult { stdout: `{"plans":[["a"],["b"],["c"]]}` + "\n" }

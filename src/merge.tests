@@ -75,7 +75,7 @@ test "with real searches, a plan is found just when some choice of their plans f
   var offers = List<List<Wiring>>()
   var reachable: List<[Int; 3]> = [[0; 3]]
   for at, rack in racks {
-    plans = search.propose(rack, limits.rack_tolerance(racks))
+    plans = search.propose(rack, limits.rack_tolerance(racks), limits.rack_headroom(racks))
     code = if sample[at].search_fails { 1 } else { 0 }
     searches.push(Searched(rack, :exited(code), protocol.write_plans(plans)))
 

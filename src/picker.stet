@@ -32,7 +32,7 @@ pub fn pick(racks: [Choices], limits: Limits, budget: Int = default_budget) -> A
   var start = Load {}
   for choices in racks { start += choices[0].load }
   if excess(start, limits) == 0 { return :picked(List.filled(racks.size, 0)) }
-  if start.a + start.b + start.c > 3 * load.milliamps(limits.rating) { return :impossible }
+  if start.total() > 3 * load.milliamps(limits.rating) { return :impossible }
 
   // The racks that can change the most go first, which leaves the fine adjustments for last.
   order =

@@ -2,7 +2,7 @@
 import json { Json }
 import ./row { Amps, Rack, Wiring }
 
-pub data Request { rack: Rack, tolerance: Amps }
+pub data Request { rack: Rack, tolerance: Amps, headroom: Amps }
 Request is Json
 
 // The plans come in order of preference, as in {"plans":[["a","b"],["a","c"]]}.

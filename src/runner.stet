@@ -7,7 +7,7 @@ import ./row { Amps, Rack }
 import ./searched { Searched }
 
 pub type Jobs = Int where it >= 1, "has to be at least 1"
-pub data Options { tolerance: Amps, time_limit: Duration, jobs: Jobs }
+pub data Options { tolerance: Amps, headroom: Amps, time_limit: Duration, jobs: Jobs }
 
 // Returns a result for each rack, in the racks' order. A search's time limit runs from its own
 // start, so a rack loses nothing by waiting for its turn.
@@ -63,7 +63,7 @@ fn start(edit running: Children<Size>, at: Size, rack: Rack, options: Options) {
   }
 
   // If the child couldn't start, this is refused, and its `exited` event says why.
-  request = protocol.Request { rack, tolerance: options.tolerance }
+  request = protocol.Request { rack, tolerance: options.tolerance, headroom: options.headroom }
   _ = running.send(at, protocol.write_request(request))
   running.close(at)
 }

@@ -18,7 +18,7 @@ fn moved_to(letter: Str) -> Outcome { :proposed([wiring_of(letter)]) }
 fn outcomes_of(scripts: [Script], jobs: Jobs) -> List<Outcome> {
   for script in scripts { Exec.register_once("/proc/self/exe", script) }
   racks = List.filled_by(scripts.size, at => rack_of("1A", "r{at + 1}"))
-  results = search_all(racks, Options { tolerance: 0.5, time_limit: 10s, jobs })
+  results = search_all(racks, Options { tolerance: 0.5, headroom: 2, time_limit: 10s, jobs })
   expect results.map(result => result.rack) == racks
   results.map(result => result.outcome)
 }
@@ -26,7 +26,7 @@ fn outcomes_of(scripts: [Script], jobs: Jobs) -> List<Outcome> {
 test "each search is sent its own rack" {
   _ = outcomes_of([replies(move_to_b), replies(move_to_b)], 2)
   expect protocol.read_request(Exec.stdin_of(1))
-    == protocol.Request { rack: rack_of("1A", "r2"), tolerance: 0.5 }
+    == protocol.Request { rack: rack_of("1A", "r2"), tolerance: 0.5, headroom: 2 }
 }
 
 test "a search that fails doesn't disturb those beside it, and each is logged" {

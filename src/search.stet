@@ -8,11 +8,12 @@ import ./row { Amps, Phase, Rack, Wiring }
 const max_tries = 3_000_000
 
 // What a search aims for: a load that differs from `shape` by the same amount on each phase, give
-// or take `tolerance`. The default shape is an even load.
-data Goal { shape: Load = Load {}, tolerance: Amps = 0 }
+// or take `tolerance`. The default shape is an even load. Before that, it aims to have no phase
+// above `ceiling`, in milliamps.
+data Goal { shape: Load = Load {}, tolerance: Amps = 0, ceiling: F64 = F64.infinity() }
 
-// `miss` is how far a wiring is outside the goal's tolerance, in milliamps.
-data Score { miss: F64, moves: Int }
+// How far a wiring is above the goal's ceiling and outside its tolerance, in milliamps.
+data Score { excess: F64 = 0, miss: F64 = 0, moves: Int }
 
 // A wiring with its load, and the number of servers that it moves.
 data Trial { wiring: Wiring, load: Load, moves: Int }
@@ -30,12 +31,21 @@ type Search {
 // Returns the rack's plans. The first balances it to within `tolerance` in the fewest moves, or
 // else as closely as was found. The rest are fallbacks for the merge: the closest balance, and
 // plans that leave the first one's unevenness on other phases. Without those, a row of like racks
-// would pile every rack's odd server on the same phase.
-pub fn propose(rack: Rack, tolerance: Amps) -> List<Wiring> {
+// would pile every rack's odd server on the same phase. `headroom` is the rack's share of what the
+// breaker has to spare.
+pub fn propose(rack: Rack, tolerance: Amps, headroom: Amps) -> List<Wiring> {
   first = best_wiring(rack, Goal { tolerance })
+  closest = best_wiring(rack, Goal {})
   var plans: List<Wiring> = [first.wiring]
-  for shape in [Load {}].list() + first.load.rearrangements() {
+  plans.push_unique(closest.wiring)
+  for shape in first.load.rearrangements() {
     plans.push_unique(best_wiring(rack, Goal { shape }).wiring)
+  }
+
+  // A wider spread can have a lower peak, which may be what the rating needs.
+  ceiling = (closest.load.total() + load.milliamps(headroom)) / 3
+  if closest.load.heaviest() > ceiling {
+    plans.push_unique(best_wiring(rack, Goal { ceiling }).wiring)
   }
 
   plans
@@ -54,7 +64,7 @@ fn best_wiring(rack: Rack, goal: Goal) -> Trial {
 
   search.trial = start
   for moves in 1..=search.movable.size {
-    if search.tries_left <= 0 or not search.is_improved_by(Score { miss: 0, moves }) { break }
+    if search.tries_left <= 0 or not search.is_improved_by(Score { moves }) { break }
     search.try_every_set(0, moves)
   }
 
@@ -63,12 +73,13 @@ fn best_wiring(rack: Rack, goal: Goal) -> Trial {
 
 fn Search.score(self, trial: Trial) -> Score {
   miss = (trial.load - @goal.shape).spread() - load.milliamps(@goal.tolerance)
-  Score { miss: max(miss, 0), moves: trial.moves }
+  excess = trial.load.heaviest() - @goal.ceiling
+  Score { excess: max(excess, 0), miss: max(miss, 0), moves: trial.moves }
 }
 
 fn Search.is_improved_by(self, score: Score) -> Bool {
   best = @score(@best)
-  score.miss < best.miss or (score.miss == best.miss and score.moves < best.moves)
+  (score.excess, score.miss, score.moves) < (best.excess, best.miss, best.moves)
 }
 
 // The rack may have a breaker of its own, so a plan can't leave it worse off than it is now.

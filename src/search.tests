@@ -73,22 +73,23 @@ test "a full rack that's all on one phase ends within a tenth of an amp" {
 }
 
 test "the fallbacks put a rack's odd server on each other phase" {
-  expect propose(rack_of("5A 5A 5B 5C"), 0)
+  expect propose(rack_of("5A 5A 5B 5C"), 0, 0)
     == [wiring_of("AABC"), wiring_of("BABC"), wiring_of("CABC")]
 }
 
 test "the closest balance is a fallback when the first plan stops short of it" {
-  expect propose(rack_of("2A 2A 2A! 1A 1B 1C"), 4).first_items(2)
+  expect propose(rack_of("2A 2A 2A! 1A 1B 1C"), 4, 8).first_items(2)
     == [wiring_of("BAAABC"), wiring_of("BCAABC")]
 }
 
 test "no plan moves a fixed server or leaves its rack worse off" (
   servers: SmallRack,
   tolerance: SmallDraw,
+  headroom: SmallDraw,
 ) {
   rack = rack_from(servers)
   now = totals(rack, rack.wiring())
-  for plan in propose(rack, Amps(tolerance)) {
+  for plan in propose(rack, Amps(tolerance), Amps(headroom)) {
     after = totals(rack, plan)
     expect rack.allows(plan) and peak(after) <= peak(now) and spread(after) <= spread(now)
   }
@@ -111,7 +112,7 @@ test "a lone rack is offered a plan for any limits that it can meet without harm
         balance: Reading(Amps.units(spread(target))),
       }
 
-      plans = propose(rack, limits.rack_tolerance([rack]))
+      plans = propose(rack, limits.rack_tolerance([rack]), limits.rack_headroom([rack]))
       expect plans.any(plan => {
         peak(totals(rack, plan)) <= peak(target) and spread(totals(rack, plan)) <= spread(target)
       })
