@@ -1,8 +1,9 @@
 # Notes
 
 ## Open questions about the spec
-- **What does "if that isn't possible" cover?** The spec has each rack searched alone, and the merge pick among the results. So it's taken to mean that no choice among the racks' plans meets the limits. A wiring that no search proposed may still meet them, such as one that unbalances a rack to offset another. The report says only what was tried.
-- **Does a rack have a breaker of its own?** The spec gives no rating for one. To be safe, a search never proposes a plan that loads a rack's heaviest phase more than it's loaded now, or that widens the rack's spread.
+- **What does "if that isn't possible" cover?** The spec has each rack searched alone, and the merge pick among the results. So it's taken to mean that no choice among the racks' plans meets the limits. A wiring that no search proposed may still meet them, such as one that unbalances a rack to offset another. The report says only what was tried. For example, take one rack with a fixed 6 A on phase A, and another with four movable 3 A servers on B. That gets NO PLAN at a rating of 8 A, though moving two servers to C gives 6 A on each phase. The alternative is to tell each search about the rest of the row, or to search the whole row before giving up.
+- **Does a rack have a breaker of its own?** The spec gives no rating for one. To be safe, a search never proposes a plan that loads a rack's heaviest phase more than it's loaded now, or that widens the rack's spread. That can mean NO PLAN where a wider spread would meet the rating. The alternative is a rating for each rack.
+- **Should a row that already meets both limits be left alone?** Today its uneven racks still get moves, since the spec has every rack balanced. Those take servers off power, and can leave the row's heaviest phase higher than it was, though within the rating. The alternative is to print OK with no moves.
 - **Must the limits hold while the moves are being made?** The spec only limits the merged plan, so the moves are listed by rack, and not in a safe order. The report has a CAUTION if any order could push a phase over the rating, and the exit code is still 0. Its advice has all the listed servers off at once. The alternative is an order that's safe one move at a time, but some plans have none.
 
 ## Rules that must always hold
@@ -19,10 +20,10 @@
 **The file**
 - Currents, in the file and the options, run from 0 to 1,000,000 amps with at most three decimal places. Anything finer is refused, not rounded.
 - A load that's exactly at a limit meets it.
-- Columns may come in any order, and others are ignored. Case doesn't matter in column names, phases, or yes and no, but it does in the names of racks and servers. Spaces around a cell are dropped.
+- Columns may come in any order, and others are ignored, but no two may have the same name. Case doesn't matter in column names, phases, or yes and no, but it does in the names of racks and servers. Spaces around a cell are dropped.
 - A server's name has to be unique in its rack, and may be used again in another. A blank `fixed` is refused, and so is a file with no servers.
 - A quoted cell may have several lines. But two stray quotes, such as ditto marks, could hide a server that way. So the file is refused if such a record has a second phase in it and a whole line's commas inside quotes, or if such a header has a phase in it.
-- A control character or a direction mark in a name is printed as U+FFFD. A file is refused if two racks, or two servers of one rack, would then look alike, since a move could be made on the wrong one. Names look alike if they differ only in invisible characters, in the kind or number of spaces, or in how an accent is encoded. A name with nothing visible is blank.
+- A control character or a direction mark in a name is printed as U+FFFD. A file is refused if two racks, or two servers of one rack, would then look alike, since a move could be made on the wrong one. Names look alike if they differ only in invisible characters, in the kind or number of spaces, or in how an accent is encoded. A name with nothing visible is blank. Letters that only resemble each other, such as O and 0, or a Latin and a Cyrillic a, count as different.
 
 **The searches**
 - A rack's first plan stops once the rack's spread is within its equal share of what the row can afford, so loose limits mean few moves or none. A rack that's outside its share gets moves even if the row already meets the limits.
