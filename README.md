@@ -60,7 +60,7 @@ It exits with 0 if the plan meets both limits, even if some searches failed, wit
 - Reading the options, splitting the file into records and cells, and reading a record's names, draw, phase and fixed mark. Generated files check that a valid file is accepted, that each server is just as its line says, that stray quotes can't hide a line, and that names which differ only invisibly are refused.
 - Running and timing the processes, sending each its rack, telling whose output and exit status is whose, and the log. Scripts time out and kill real searches.
 - That a plan is found when some choice of the racks' plans fits, and that it's the best choice. The searches and the merge are compared with brute force on small inputs.
-- That a search leaves no rack worse off, and that a row of one small rack gets a plan whenever such a wiring fits.
+- That a search leaves no rack worse off. A row of just one small rack gets a plan if any wiring meets the limits and leaves it no worse off.
 - Laying out the tables, the words after a rack's name, the list of failed searches, and the lines of a CAUTION. On generated rows, a separate reader carries out the printed report, and checks its moves, loads, counts, timeouts, caution and verdict. A script checks the moves and loads for rows of up to 2,000 racks.
 
 The proofs are about runs that get as far as a report. They don't rule out a crash or a hang.
