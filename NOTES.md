@@ -1,10 +1,7 @@
 # Notes
 
 ## Open questions about the spec
-- **What does "if that isn't possible" cover?** The spec has each rack searched alone, and the merge pick among the results. So it's taken to mean that no choice among the racks' plans meets the limits. A wiring that no search proposed may still meet them, such as one that unbalances a rack to offset another. The report says only what was tried. For example, take one rack with a fixed 6 A on phase A, and another with four movable 3 A servers on B. That gets NO PLAN at a rating of 8 A, though moving two servers to C gives 6 A on each phase. The alternative is to tell each search about the rest of the row, or to search the whole row before giving up.
-- **Does a rack have a breaker of its own?** The spec gives no rating for one. To be safe, a search never proposes a plan that loads a rack's heaviest phase more than it's loaded now, or that widens the rack's spread. That can mean NO PLAN where a wider spread would meet the rating. The alternative is a rating for each rack.
-- **Should a row that already meets both limits be left alone?** Today its uneven racks still get moves, since the spec has every rack balanced. Those take servers off power, and can leave the row's heaviest phase higher than it was, though within the rating. The alternative is to print OK with no moves.
-- **Must the limits hold while the moves are being made?** The spec only limits the merged plan, so the moves are listed by rack, and not in a safe order. The report has a CAUTION if any order could push a phase over the rating, and the exit code is still 0. Its advice has all the listed servers off at once. The alternative is an order that's safe one move at a time, but some plans have none.
+None.
 
 ## Rules that must always hold
 1. A plan never puts more on a phase of the row's breaker than its rating.
@@ -15,6 +12,9 @@
 6. A rack whose search timed out, crashed or returned a malformed plan stays as it is.
 7. The report is about every line of my file, and making its moves gives the loads that it prints.
 8. If the moves could push a phase over the rating on the way, I'm warned.
+9. I'm told that no allowed wiring meets the limits only when none does.
+10. No plan loads a rack's heaviest phase more than it's loaded now.
+11. A row that already meets both limits gets no moves.
 
 ## Other rules
 **The file**
@@ -26,12 +26,14 @@
 - A control character or a direction mark in a name is printed as U+FFFD. A file is refused if two racks, or two servers of one rack, would then look alike, since a move could be made on the wrong one. Names look alike if they differ only in invisible characters, in the kind or number of spaces, or in how an accent is encoded. A name with nothing visible is blank. Letters that only resemble each other, such as O and 0, or a Latin and a Cyrillic a, count as different.
 
 **The searches**
-- A rack's first plan stops once the rack's spread is within its equal share of what the row can afford, so loose limits mean few moves or none. A rack that's outside its share gets moves even if the row already meets the limits.
+- A rack's first plan stops once the rack's spread is within its equal share of what the row can afford, so loose limits mean few moves or none. No plan that a search proposes widens its rack's spread.
 - A rack of up to 12 movable servers gets its best plan, in the fewest moves. A larger one gets the best found in a fixed amount of work, so the same input gives the same report unless a search fails.
 - Besides its first plan, a search offers up to seven fallbacks: the closest balance, plans that leave the rack's unevenness on other phases, and the closest balance that keeps to the rack's share of the rating, or comes nearest to it. If any of them is malformed, all are refused.
 - A search's time limit runs from its own start. One that couldn't start is listed as crashed. A failed search isn't run again.
 
 **The merge**
+- The searches run even if the row already meets both limits, and those that fail are listed. A rack whose first plan had moves is then headed as in `no moves (1 proposed, but left out)`.
+- A search's plan that would load its rack's heaviest phase more is passed over. That doesn't make the reply malformed.
 - If every rack's first plan fits together, all are kept. Otherwise the merge drops the moves of as few racks as it can, using fallbacks where they help, then takes the fewest moves, and then the smallest spread. It does that when either limit would be broken, and not just the rating.
 - A rack gets one of its plans whole, or no moves.
 - With too many combinations to try, the merge follows the most promising. Its plan may then not be the cheapest, and if it finds none, the report says that not all were tried.
