@@ -1,6 +1,6 @@
 # Row Rebalance Run
 
-Plans new phases for the servers in a data-center row. It runs one balancing search for each rack, as a separate process with a time limit, and merges their plans so that the row's shared breaker stays within its rating and its balance limit. If no choice of the plans does that, it says so and moves nothing. It runs on Linux.
+Plans new phases for the servers in a data-center row. It runs one balancing search for each rack, as a separate process with a time limit, and merges their plans so that the row's shared breaker stays within its rating and its balance limit. If no choice of the plans does that, it says so and moves nothing. A row that already meets both limits gets no moves. It runs on Linux.
 
 ## Running it
 Build it with `stet release -o out/rebalance`, and then:
@@ -51,6 +51,7 @@ It exits with 0 if the plan meets both limits, even if some searches failed, wit
 - The loads and spreads that go into the tables are those before and after the moves, for each rack and for the row.
 - If the moves, in any order, could push a phase over the rating and above its present load, the report has a CAUTION.
 - A rack gets one of its own search's plans whole, or no moves. It gets none unless that search exited cleanly, with plans that give each server one phase and move no fixed one. Such plans are never refused as malformed.
+- A row that already meets both limits gets an OK, and no move is listed.
 - If the verdict is NO PLAN, no move is listed, and the current wiring really does break a limit.
 - It exits with 0 just when it has printed an OK, and with 1 just when it has printed a NO PLAN.
 

@@ -54,20 +54,45 @@ test "a row that can't meet the limits is left as it is" with scenarios {
   })
 }
 
+test "a row that already meets both limits gets no moves, however uneven its racks" with scenarios {
+  servers = "r1,a-1,3,A,no\nr1,a-2,4,A,no\nr2,b-1,3,B,no\nr2,b-2,3,B,no\n"
+  with_row(servers + "r3,c-1,2,C,no\nr3,c-2,3,C,no", () => {
+    run = run_command("plan row.csv --rating 7 --balance-limit 2")
+    expect run.exit_code == 0 and moves_in(run).is_empty()
+    expect run.stdout.count(": no moves (1 proposed, but left out)\n") == 3
+    expect run.stdout.ends_with("\nOK: with no moves, the row is within both limits.\n")
+
+    Exec.register_once("/proc/self/exe", Script { code: 101 })
+    rerun = run_command("plan row.csv --rating 7 --balance-limit 2")
+    expect rerun.exit_code == 0 and moves_in(rerun).is_empty()
+    expect rerun.stdout.contains("Failed searches:\n  r1 crashed (exit code 101)\n\n")
+  })
+}
+
+test "a row that needs moves gets each rack's first plan, though fewer would do" with scenarios {
+  servers = "r1,a-1,3,A,no\nr1,a-2,3,A,yes\nr1,a-3,3,C,yes\n"
+  with_row(servers + "r2,b-1,1,A,no\nr2,b-2,1,A,yes\nr2,b-3,1,B,yes", () => {
+    run = run_command("plan row.csv --rating 10 --balance-limit 2")
+    expect run.exit_code == 0
+      and moves_in(run)
+        == ["  move a-1 (3.000 A) from phase A to B", "  move b-1 (1.000 A) from phase A to C"]
+  })
+}
+
 test "moves that would overload the breaker partway come with a caution" with scenarios {
-  // Each phase has 8 A now, and will again, but either move alone puts 12 A on one.
-  with_row("r1,a,4,A,no\nr1,b,4,A,no\nr1,c,4,C,yes\nr2,a,4,B,no\nr2,b,4,B,no\nr2,c,4,C,yes", () => {
+  // Each phase will have 8 A, but a move onto A or B, made first, puts more than that on it.
+  with_row("r1,a,4,A,no\nr1,b,4,A,no\nr1,c,4,C,yes\nr2,a,4,B,no\nr2,b,4,B,no\nr2,c,4,B,no", () => {
     run = run_command("plan row.csv --rating 8 --balance-limit 0")
-    expect run.exit_code == 0 and moves_in(run).size == 2
+    expect run.exit_code == 0 and moves_in(run).size == 3
     expect run.stdout.ends_with("""
       Failed searches: none
 
       CAUTION: partway through these moves, the breaker could be over its rating.
         phase A could carry 12.000 A
-        phase B could carry 12.000 A
+        phase B could carry 16.000 A
       To avoid that, take every listed server off its old phase before putting any on its new one.
 
-      OK: with 2 moves, the row is within both limits.
+      OK: with 3 moves, the row is within both limits.
 
       """)
   })

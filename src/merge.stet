@@ -33,6 +33,14 @@ pub fn merge(searches: [Searched], limits: Limits, budget: Int = picker.default_
     }
   }
 
+  // A row that already meets both limits gets no moves.
+  claim if limits.hold_for(searches.map(search => search.rack)) {
+    result.racks == searches.map(search => search.rack)
+  }
+
+  current = searches.map(search => search.rack)
+  if limits.are_met_by(current) { return Plan { verdict: :within_limits, racks: current } }
+
   choices = searches.map(search => choices_for(search))
   verdict: Verdict = match picker.pick(choices, limits, budget) {
     :picked(picks) => {
@@ -44,12 +52,7 @@ pub fn merge(searches: [Searched], limits: Limits, budget: Int = picker.default_
     :gave_up => :gave_up
   }
 
-  // A picker that gave up may never have tried leaving everything as it is.
-  current = searches.map(search => search.rack)
-  Plan {
-    verdict: if limits.are_met_by(current) { :within_limits } else { verdict },
-    racks: current,
-  }
+  Plan { verdict, racks: current }
 }
 
 // The ways that a rack may be wired: its search's plans in their order, and then as it is now.

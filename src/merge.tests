@@ -30,8 +30,8 @@ test "a rack's moves are dropped when the row can't take them all" {
 }
 
 test "a fallback is tried before a rack's moves are dropped" {
-  searches = [proposing("1A 1A 1A", ["AAB", "ACC"]), timed_out("3B")]
-  expect merged(searches, 3, 3) == "within_limits ACC B"
+  searches = [proposing("1A 1A 1A", ["AAB", "AAC"]), timed_out("3B"), proposing("1A 1A", ["CC"])]
+  expect merged(searches, 3, 3) == "within_limits AAC B CC"
 }
 
 test "nothing moves when no choice meets the limits" {
@@ -42,6 +42,13 @@ test "nothing moves when no choice meets the limits" {
 
 test "a row that's fine as it is stays so when every search fails" {
   expect merged([timed_out("1A"), timed_out("1B 1C")], 1, 0) == "within_limits A BC"
+}
+
+test "a row that's right at both limits is left alone, and one that's a milliamp over isn't" {
+  searches = [proposing("2A 2A", ["AB"]), proposing("1B 1B", ["BC"])]
+  expect merged(searches, 4, 4) == "within_limits AA BB"
+  expect merged(searches, 3.999, 4) == "within_limits AB BC"
+  expect merged(searches, 4, 3.999) == "within_limits AB BC"
 }
 
 test "a merge that runs out of room says so, and moves nothing" {
@@ -170,7 +177,10 @@ test "whatever the searches offer, the plan is the best choice of whole plans" (
   plan = merge(searches, limits)
   wirings = plan.racks.map(rack => rack.wiring())
   chosen = fitting.first_where(candidate => candidate.wirings == wirings)
-  if fitting.is_empty() {
+  is_fine_now = fits(candidates[candidates.size - 1].loads, limits)
+  if is_fine_now {
+    expect plan == Plan { verdict: :within_limits, racks: searches.map(search => search.rack) }
+  } else if fitting.is_empty() {
     expect plan == Plan { verdict: :impossible, racks: searches.map(search => search.rack) }
   } else if fits(candidates[0].loads, limits) {
     expect plan.verdict == :within_limits and wirings == candidates[0].wirings
@@ -180,7 +190,6 @@ test "whatever the searches offer, the plan is the best choice of whole plans" (
   }
 
   // With almost no room it may give up, but not on a row that's fine as it is.
-  is_fine_now = fits(candidates[candidates.size - 1].loads, limits)
   match merge(searches, limits, budget: 1).verdict {
     :within_limits => expect not fitting.is_empty()
     :impossible => expect fitting.is_empty()
