@@ -48,6 +48,7 @@ It exits with 0 if the plan meets both limits, even if some searches failed, wit
 - No two racks are printed alike, and nor are two servers of a rack. An ordinary name is printed as it is.
 - Making the listed moves, by the printed names, gives the merged plan. Each move has its server's draw and the phase that it's on now, and no server is listed twice. Moves of different servers, or between different phases, never print as the same line.
 - Every server ends in its own rack, with its own draw and on exactly one phase. A fixed server doesn't move.
+- No rack's heaviest phase ends up carrying more than its heaviest phase does now.
 - The loads and spreads that go into the tables are those before and after the moves, for each rack and for the row.
 - If the moves, in any order, could push a phase over the rating and above its present load, the report has a CAUTION.
 - A rack gets one of its own search's plans whole, or no moves. It gets none unless that search exited cleanly, with plans that give each server one phase and move no fixed one. Such plans are never refused as malformed.

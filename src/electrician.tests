@@ -114,6 +114,7 @@ pub fn carry_out(report: Str, before: [Rack], rating: Int, balance: Int) -> Outc
     }
 
     expect summary.starts_with(count_text(count))
+    expect peak(loads_of([rack])) <= peak(loads_of([found]))
     page.expect_loads([found], [rack])
     moves += count
   }

@@ -42,6 +42,7 @@ spec fn is_true_of(report: Report, racks: [Rack], searches: [Searched], after: [
     and report.describes(racks, after)
     and (report.verdict is :within_limits) == report.limits.hold_for(after)
     and (every at, search in searches { merge.is_on_offer(search, after[at]) })
+    and (every at, search in searches { search.allows(after[at]) })
     and if report.verdict is not :within_limits or report.limits.hold_for(racks) {
       after == racks and every section in report.sections { section.moves.is_empty() }
     }

@@ -21,7 +21,7 @@ pub fn merge(searches: [Searched], limits: Limits, budget: Int = picker.default_
   claim (result.verdict is :within_limits) == limits.hold_for(result.racks)
 
   claim result.racks.size == searches.size
-  claim every at, search in searches { row.keeps_servers(search.rack, result.racks[at]) }
+  claim every at, search in searches { search.allows(result.racks[at]) }
 
   // A rack gets one of its own search's plans whole, or no moves.
   claim every at, search in searches { is_on_offer(search, result.racks[at]) }
@@ -55,12 +55,14 @@ pub fn merge(searches: [Searched], limits: Limits, budget: Int = picker.default_
   Plan { verdict, racks: current }
 }
 
-// The ways that a rack may be wired: its search's plans in their order, and then as it is now.
+// The ways that a rack may be wired: its search's plans in their order, and then as it is now. A
+// search isn't trusted to keep the rack's heaviest phase from growing.
 fn wirings_for(search: Searched) -> List<Wiring> {
   claim every wiring in result { search.rack.allows(wiring) }
 
-  :proposed(plans) = search.outcome else return [search.rack.wiring()]
-  plans + [search.rack.wiring()]
+  rack = search.rack
+  :proposed(plans) = search.outcome else return [rack.wiring()]
+  plans.filter(plan => rack.rewired(plan).peak() <= rack.peak()) + [rack.wiring()]
 }
 
 fn choices_for(search: Searched) -> Choices {
@@ -75,7 +77,7 @@ fn choices_for(search: Searched) -> Choices {
 }
 
 fn rewire(search: Searched, pick: Size) -> Rack {
-  claim row.keeps_servers(search.rack, result)
+  claim search.allows(result)
   claim is_on_offer(search, result)
 
   search.rack.rewired(wirings_for(search)[pick])

@@ -34,6 +34,14 @@ test "a fallback is tried before a rack's moves are dropped" {
   expect merged(searches, 3, 3) == "within_limits AAC B CC"
 }
 
+test "a plan that loads its rack's heaviest phase more is passed over" {
+  plans: [Str] = ["BB", "CB"]
+  expect merged([proposing("0.001A 2B!", plans), timed_out("1A")], 3, 1.999) == "within_limits CB A"
+
+  // As much as before is allowed, even on another phase.
+  expect merged([proposing("2A 1B", ["CB"]), timed_out("1A")], 2, 1) == "within_limits CB A"
+}
+
 test "nothing moves when no choice meets the limits" {
   searches = [proposing("5A 5A", ["AB"]), timed_out("1C")]
   expect merged(searches, 4.999, 10) == "impossible AA C"
@@ -125,6 +133,7 @@ fn every_candidate(searches: [Searched]) -> List<Candidate> {
     var offered = List<Wiring>()
     if search.outcome is :proposed(plans) { offered.extend(plans) }
     offered.push(rack.wiring())
+    offered.retain(wiring => peak(totals(rack, wiring)) <= peak(totals(rack, rack.wiring())))
 
     candidates = candidates.flat_map(earlier => offered.map(wiring => Candidate {
       wirings: earlier.wirings + [wiring],

@@ -57,6 +57,16 @@ pub spec fn milliamps_on(rack: Rack, phase: Phase) -> Int {
   rack.servers.sum(server => if server.phase == phase { server.draw.units } else { 0 })
 }
 
+// The load on the rack's heaviest phase.
+pub fn Rack.peak(self) -> Amps { max(@draw_on(:a), max(@draw_on(:b), @draw_on(:c))) }
+
+// No phase carries more than some phase did before. The rack may have a breaker of its own.
+pub spec fn keeps_peak(before: Rack, after: Rack) -> Bool {
+  every phase: Phase {
+    any other: Phase { milliamps_on(after, phase) <= milliamps_on(before, other) }
+  }
+}
+
 // A phase for each of a rack's servers, in the rack's order.
 pub type Wiring = List<Phase>
 

@@ -26,6 +26,13 @@ pub type Searched { pub readonly rack: Rack, pub readonly outcome: Outcome }
     plans.size > 0 and every plan in plans { @rack.allows(plan) }
   }
 
+// What the README calls an allowed wiring, for one rack.
+pub spec fn Searched.allows(self, after: Rack) -> Bool {
+  row.keeps_servers(@rack, after)
+    and (@outcome is :proposed(_) or after == @rack)
+    and row.keeps_peak(@rack, after)
+}
+
 // Judges a search by how its process ended, and by what it printed.
 pub fn Searched.new(rack: Rack, status: exec.ExitStatus, output: [u8]) -> Searched {
   claim result.rack == rack
