@@ -4,6 +4,7 @@ import random
 import server/scenarios { CommandResult, run_command, start_command }
 import ./electrician { amps_text }
 import ./row { Amps }
+import ./samples { rack_of }
 
 // Runs a test's commands on a machine that has these servers in row.csv.
 fn with_row(servers: Str, scene: fn()) {
@@ -52,6 +53,86 @@ test "a row that can't meet the limits is left as it is" with scenarios {
     expect run.exit_code == 1 and moves_in(run).is_empty()
     expect run.stdout.ends_with("meets both limits. Keep the current wiring.\n")
   })
+}
+
+// The report's headings, moves and verdict. The electrician checks the rest of it.
+fn outline_for(racks: [Rack], rating: Reading, balance: Reading) -> Text {
+  var outline = ""
+  with_row(lines_for(racks), () => {
+    run = run_command("plan row.csv --rating {rating} --balance-limit {balance}")
+    outcome = electrician.carry_out(run.stdout, racks, rating.units, balance.units)
+    expect run.exit_code == if outcome.is_ok { 0 } else { 1 }
+    outline = run.stdout.lines()
+      .filter(line => ["Rack", "  move", "OK", "NO PLAN"].any(start => line.starts_with(start)))
+      .join("\n")
+  })
+
+  outline
+}
+
+test "a rack's moves may offset another rack" with scenarios {
+  expect outline_for([rack_of("6A!", "store"), rack_of("2B 3B 3.4B 4.2B!", "web")], 7, 2) == """
+    Rack store: no moves
+    Rack web: 2 moves (a fallback plan, to suit the row)
+      move s2 (3.000 A) from phase B to C
+      move s3 (3.400 A) from phase B to C
+    OK: with 2 moves, the row is within both limits.
+    """
+}
+
+test "a rack's spread may widen, and another phase may match its heaviest" with scenarios {
+  expect outline_for([rack_of("4A!", "store"), rack_of("2A 2A! 6B! 4C!", "web")], 6, 0) == """
+    Rack store: no moves
+    Rack web: 1 move (a fallback plan, to suit the row)
+      move s1 (2.000 A) from phase A to C
+    OK: with 1 move, the row is within both limits.
+    """
+}
+
+test "a rack's heaviest phase can't grow by a milliamp, even to save the row" with scenarios {
+  expect outline_for([rack_of("4A!", "store"), rack_of("2A 2A! 6B! 4.001C!", "web")], 7, 1) == """
+    Rack store: no moves
+    Rack web: no moves
+    NO PLAN: no allowed wiring meets both limits. Keep the current wiring.
+    """
+}
+
+test "two racks may share the work of offsetting a third" with scenarios {
+  racks = [
+    rack_of("10A!", "store"),
+    rack_of("2A 2.6A 7B! 3C!", "r1"),
+    rack_of("2.2A 3A 3B! 7C!", "r2"),
+  ]
+  expect outline_for(racks, 15, 2.5) == """
+    Rack store: no moves
+    Rack r1: 1 move (a fallback plan, to suit the row)
+      move s2 (2.600 A) from phase A to C
+    Rack r2: 1 move (a fallback plan, to suit the row)
+      move s2 (3.000 A) from phase A to B
+    OK: with 2 moves, the row is within both limits.
+    """
+}
+
+test "twelve movable servers get the fewest moves that offset a fixed rack" with scenarios {
+  racks = [
+    rack_of("9.8A!", "store"),
+    rack_of("4.6A 3.8B 3.7B 1.7A", "r1"),
+    rack_of("1.3A 5.7B 4.8B 4.8A", "r2"),
+    rack_of("4.4C 4.7B 3A 1.7B", "r3"),
+  ]
+
+  expect outline_for(racks, 19, 1) == """
+    Rack store: no moves
+    Rack r1: 2 moves (a fallback plan, to suit the row)
+      move s1 (4.600 A) from phase A to C
+      move s4 (1.700 A) from phase A to C
+    Rack r2: 2 moves (a fallback plan, to suit the row)
+      move s1 (1.300 A) from phase A to B
+      move s2 (5.700 A) from phase B to C
+    Rack r3: 1 move (a fallback plan, to suit the row)
+      move s4 (1.700 A) from phase B to C
+    OK: with 5 moves, the row is within both limits.
+    """
 }
 
 test "a row that already meets both limits gets no moves, however uneven its racks" with scenarios {

@@ -1,10 +1,10 @@
 #!/bin/sh
 # Plans large rows with the built program, $PROGRAM, then carries out the printed moves on the file
-# and checks the result against the limits and the printed loads, and that no rack is worse off.
+# and checks the result against the limits, the printed loads and each rack's heaviest phase.
 set -eu
 
-# check_row RACKS SERVERS RATING BALANCE_LIMIT
-check_row() {
+# plain_row RACKS SERVERS
+plain_row() {
   awk -v racks="$1" -v servers="$2" 'BEGIN {
     print "rack,server,amps,phase,fixed"
     x = 1
@@ -14,10 +14,30 @@ check_row() {
       printf "r%d,s%d,%.3f,%s,%s\n", r, s, 0.5 + x % 4000 / 1000, phase, x % 7 ? "no" : "yes"
     }
   }' > row.csv
-  "$PROGRAM" plan row.csv --rating "$3" --balance-limit "$4" --timeout 1m > out 2> log
+}
+
+# lopsided_row SEED: ten racks of twenty servers, which have to offset an all-fixed rack.
+lopsided_row() {
+  awk -v x="$1" 'function below(n) { x = x * 16807 % 2147483647; return int(x / 100) % n }
+  BEGIN {
+    print "rack,server,amps,phase,fixed"
+    for (r = 0; r < 10; r++) for (s = 0; s < 20; s++) {
+      draw = 0.6 + below(25) / 10
+      phase = substr("AABC", below(4) + 1, 1)
+      printf "r%d,s%d,%.1f,%s,%s\n", r, s, draw, phase, below(5) ? "no" : "yes"
+    }
+    printf "store,a,%d,A,yes\n", 20 + below(16)
+    printf "store,b,%d,B,yes\n", below(20)
+  }' > row.csv
+}
+
+# check_plan RACKS RATING BALANCE_LIMIT [may_widen]
+# A rack's spread may only widen in a row that needs the last resort.
+check_plan() {
+  "$PROGRAM" plan row.csv --rating "$2" --balance-limit "$3" --timeout 1m > out 2> log
   grep -qx 'Failed searches: none' out
 
-  awk -F '[ ,:]+' -v rating="$3" -v limit="$4" -v racks="$1" '
+  awk -F '[ ,:]+' -v racks="$1" -v rating="$2" -v limit="$3" -v may_widen="${4:-}" '
     function refuse(why) { print why; exit 1 }
     function max(x, y) { return x > y ? x : y }
     function peak(of) { return max(load[of, "A"], max(load[of, "B"], load[of, "C"])) }
@@ -57,7 +77,7 @@ check_row() {
     $2 == "after" {
       expect_line(loads(place))
       if (seen[place]++) refuse(place " is listed twice")
-      if (place != "row" && (peak(place) > old_peak || spread(place) > old_spread)) {
+      if (place != "row" && (peak(place) > old_peak || (!may_widen && spread(place) > old_spread))) {
         refuse(place " is worse off")
       }
       tables++
@@ -69,5 +89,15 @@ check_row() {
     }' row.csv out
 }
 
-check_row 30 42 1100 5    # a long row of full racks
-check_row 2000 4 7000 1   # far more racks than a row has, none of which can be made even
+# A long row of full racks.
+plain_row 30 42
+check_plan 30 1100 5
+
+# Far more racks than a row has, none of which can be made even.
+plain_row 2000 4
+check_plan 2000 7000 1
+
+for seed in 2 9 21; do
+  lopsided_row $seed
+  check_plan 11 200 13 may_widen
+done
