@@ -1,5 +1,6 @@
 // What the row's shared breaker allows.
 import ./row { Amps, Phase, Rack, Reading }
+import ./searched { Searched }
 
 // `rating` is the most that any phase may carry, and `balance` is the most that two may differ by.
 pub data Limits { rating: Reading, balance: Reading }
@@ -14,6 +15,13 @@ pub spec fn Limits.hold_for(self, racks: [Rack]) -> Bool {
     carried(racks, phase) <= @rating.units and every other: Phase {
       carried(racks, phase) - carried(racks, other) <= @balance.units
     }
+  }
+}
+
+// No allowed wiring of the row meets both limits.
+pub spec fn Limits.are_out_of_reach(self, searches: [Searched]) -> Bool {
+  every after: List<Rack> {
+    not (searched.all_allow(searches, after) and @hold_for(after))
   }
 }
 

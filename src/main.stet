@@ -42,7 +42,8 @@ spec fn is_true_of(report: Report, racks: [Rack], searches: [Searched], after: [
     and report.describes(racks, after)
     and (report.verdict is :within_limits) == report.limits.hold_for(after)
     and (every at, search in searches { merge.is_on_offer(search, after[at]) })
-    and (every at, search in searches { search.allows(after[at]) })
+    and searched.all_allow(searches, after)
+    and (report.verdict is not :impossible or report.limits.are_out_of_reach(searches))
     and if report.verdict is not :within_limits or report.limits.hold_for(racks) {
       after == racks and every section in report.sections { section.moves.is_empty() }
     }

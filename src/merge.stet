@@ -20,8 +20,8 @@ pub fn merge(searches: [Searched], limits: Limits, budget: Int = picker.default_
   // The verdict is the truth about the row that the plan leaves.
   claim (result.verdict is :within_limits) == limits.hold_for(result.racks)
 
-  claim result.racks.size == searches.size
-  claim every at, search in searches { search.allows(result.racks[at]) }
+  claim searched.all_allow(searches, result.racks)
+  claim if result.verdict is :impossible { limits.are_out_of_reach(searches) }
 
   // A rack gets one of its own search's plans whole, or no moves.
   claim every at, search in searches { is_on_offer(search, result.racks[at]) }

@@ -1,7 +1,9 @@
 import random
 import ./protocol
 import ./row { Amps, Reading }
-import ./samples { Sample, move_count, peak, rack_from, rack_of, spread, totals, wiring_of }
+import ./samples {
+  Sample, every_wiring, move_count, peak, rack_from, rack_of, spread, totals, wiring_of,
+}
 import ./search
 
 fn proposing(servers: Str, plans: [Str]) -> Searched {
@@ -203,5 +205,72 @@ test "whatever the searches offer, the plan is the best choice of whole plans" (
     :within_limits => expect not fitting.is_empty()
     :impossible => expect fitting.is_empty()
     :gave_up => expect not is_fine_now
+  }
+}
+
+// The ticket's rule for what's allowed, which doesn't look at what the search proposed.
+fn allowed_wirings(search: Searched) -> List<Wiring> {
+  rack = search.rack
+  if search.outcome is not :proposed(_) { return [rack.wiring()] }
+  every_wiring(rack).filter(each => peak(totals(rack, each)) <= peak(totals(rack, rack.wiring())))
+}
+
+// The row's loads under every allowed wiring, each with its number of moves.
+fn allowed_loads(searches: [Searched]) -> List<([Int; 3], Int)> {
+  var ends: List<([Int; 3], Int)> = [([0; 3], 0)]
+  for search in searches {
+    wirings = allowed_wirings(search)
+    ends = Set.of(ends.flat_map(((loads, moves)) => wirings.map(wiring => {
+      (plus(loads, totals(search.rack, wiring)), moves + move_count(search.rack, wiring))
+    }))).keys()
+  }
+
+  ends
+}
+
+// What a small row has to get when no choice among its racks' plans fits.
+fn expect_best_allowed(plan: Plan, searches: [Searched], limits: Limits) {
+  fitting = allowed_loads(searches).filter(((loads, _)) => fits(loads, limits))
+  best = fitting.map(((loads, moves)) => (moves, spread(loads))).min() else {
+    expect plan == Plan { verdict: :impossible, racks: searches.map(search => search.rack) }
+    return
+  }
+
+  expect plan.verdict == :within_limits
+  var loads = [0; 3], moves = 0
+  for at, search in searches {
+    wiring = plan.racks[at].wiring()
+    expect allowed_wirings(search).has(wiring)
+    loads = plus(loads, totals(search.rack, wiring))
+    moves += move_count(search.rack, wiring)
+  }
+
+  expect fits(loads, limits) and (moves, spread(loads)) == best
+}
+
+// A search that fails, or else proposes no moves, so that its plans are no help.
+fn idle_search(edit rng: random.Rng, milliamps: Int) -> Searched {
+  rack = careless_search(edit rng, milliamps).rack
+  Searched(rack, :exited(Int(rng.below(5) == 0)), protocol.write_plans([rack.wiring()]))
+}
+
+test "a small row gets the best allowed wiring, and NO PLAN only if there's none" (seed: u64) {
+  var rng = random.new(seed)
+  milliamps = rng.choice([1, 100, 16_666_667]) else panic("there are scales")
+  var searches = List<Searched>()
+  for _ in 0..=rng.below(4) { searches.push(idle_search(edit rng, milliamps)) }
+
+  // The limits are right at an allowed wiring's loads, or a milliamp too tight for it.
+  allowed = allowed_loads(searches).map(((loads, _)) => loads)
+  evenest = allowed.min_by(loads => spread(loads)) else panic("it may stay as it is")
+  for target in [evenest, allowed[rng.below(allowed.size)]] {
+    for (under_rating, under_balance) in [(0, 0), (1, 0), (0, 1)] {
+      limits = Limits {
+        rating: Reading(Amps.units(max(peak(target) - under_rating, 0))),
+        balance: Reading(Amps.units(max(spread(target) - under_balance, 0))),
+      }
+
+      expect_best_allowed(merge(searches, limits), searches, limits)
+    }
   }
 }

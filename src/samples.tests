@@ -54,3 +54,20 @@ pub fn move_count(rack: Rack, wiring: [Phase]) -> Int {
 
   count
 }
+
+// Every wiring that leaves the fixed servers where they are.
+pub fn every_wiring(rack: Rack) -> List<Wiring> {
+  var wirings: List<Wiring> = [[]]
+  for server in rack.servers {
+    var longer = List<Wiring>()
+    for wiring in wirings {
+      for phase in Phase.all {
+        if not server.is_fixed or phase == server.phase { longer.push(wiring + [phase]) }
+      }
+    }
+
+    wirings = longer
+  }
+
+  wirings
+}

@@ -2,27 +2,10 @@ import random
 import ./limits { Limits }
 import ./row { Reading }
 import ./samples {
-  Sample, SmallDraw, move_count, peak, rack_from, rack_of, spread, totals, wiring_of,
+  Sample, SmallDraw, every_wiring, move_count, peak, rack_from, rack_of, spread, totals, wiring_of,
 }
 
 type SmallRack = List<Sample> where it.size <= 7
-
-// Every wiring that leaves the fixed servers where they are.
-fn every_wiring(rack: Rack) -> List<Wiring> {
-  var wirings: List<Wiring> = [[]]
-  for server in rack.servers {
-    var longer = List<Wiring>()
-    for wiring in wirings {
-      for phase in Phase.all {
-        if not server.is_fixed or phase == server.phase { longer.push(wiring + [phase]) }
-      }
-    }
-
-    wirings = longer
-  }
-
-  wirings
-}
 
 // Those that leave the rack no worse off.
 fn harmless_wirings(rack: Rack) -> List<Wiring> {

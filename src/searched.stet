@@ -33,6 +33,10 @@ pub spec fn Searched.allows(self, after: Rack) -> Bool {
     and row.keeps_peak(@rack, after)
 }
 
+pub spec fn all_allow(searches: [Searched], after: [Rack]) -> Bool {
+  after.size == searches.size and every at, search in searches { search.allows(after[at]) }
+}
+
 // Judges a search by how its process ended, and by what it printed.
 pub fn Searched.new(rack: Rack, status: exec.ExitStatus, output: [u8]) -> Searched {
   claim result.rack == rack
