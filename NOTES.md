@@ -35,5 +35,5 @@ None.
 - The searches run even if the row already meets both limits, and those that fail are listed. A rack whose first plan had moves is then headed as in `no moves (1 proposed, but left out)`.
 - A search's plan that would load its rack's heaviest phase more is passed over. That doesn't make the reply malformed.
 - If every rack's first plan fits together, all are kept. Otherwise the merge drops the moves of as few racks as it can, using fallbacks where they help, then takes the fewest moves, and then the smallest spread. It does that when either limit would be broken, and not just the rating.
-- A rack gets one of its plans whole, or no moves.
-- With too many combinations to try, the merge follows the most promising. Its plan may then not be the cheapest, and if it finds none, the report says that not all were tried.
+- Short of the last resort, a rack gets one of its plans whole, or no moves. The last resort isn't tried if a choice of those fits, even if it would take fewer moves.
+- With too many combinations to try, the merge follows the most promising. Its plan may then not be the cheapest, and if it finds none, the last resort is tried.

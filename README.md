@@ -1,6 +1,6 @@
 # Row Rebalance Run
 
-Plans new phases for the servers in a data-center row. It runs one balancing search for each rack, as a separate process with a time limit, and merges their plans so that the row's shared breaker stays within its rating and its balance limit. If no choice of the plans does that, it says so and moves nothing. A row that already meets both limits gets no moves. It runs on Linux.
+Plans new phases for the servers in a data-center row. It runs one balancing search for each rack, as a separate process with a time limit, and merges their plans so that the row's shared breaker stays within its rating and its balance limit. If no choice of the plans does that, it goes on to a last resort, in which racks may offset each other. If that finds nothing, it says so and moves nothing. A row that already meets both limits gets no moves. It runs on Linux.
 
 ## Running it
 Build it with `stet release -o out/rebalance`, and then:
@@ -41,6 +41,18 @@ The limits hold once all the moves are made. The list isn't put in an order that
 
 It exits with 0 if the plan meets both limits, even if some searches failed, with 1 if there's no plan, with 2 for a wrong file or option, and with 3 if the report couldn't be written.
 
+## When there's no plan
+A wiring is *allowed* when:
+- fixed servers stay where they are, and so does every server of a rack whose search failed; and
+- no rack's heaviest phase carries more than that rack's heaviest phase does now. Equal is allowed, and it may be a different phase.
+
+The last resort may take any allowed wiring, even one that widens a rack's spread, or that the rack's search didn't propose. Its answer is exact for a row with **up to 12 servers that may move**. Such a row gets a plan whenever an allowed wiring meets both limits, with the fewest moves, and of those the smallest row spread.
+
+The first of these lines is printed only when it's certain. Only a larger row can get the second.
+
+    NO PLAN: no allowed wiring meets both limits. Keep the current wiring.
+    NO PLAN: there are too many wirings to try them all, and none that was tried meets both limits. Keep the current wiring.
+
 ## What's proved, checked and tested
 **Proved** of any report that `plan` prints, whatever the file holds and whatever the searches print:
 - It's about the file that was named, and the limits that were given.
@@ -48,20 +60,21 @@ It exits with 0 if the plan meets both limits, even if some searches failed, wit
 - No two racks are printed alike, and nor are two servers of a rack. An ordinary name is printed as it is.
 - Making the listed moves, by the printed names, gives the merged plan. Each move has its server's draw and the phase that it's on now, and no server is listed twice. Moves of different servers, or between different phases, never print as the same line.
 - Every server ends in its own rack, with its own draw and on exactly one phase. A fixed server doesn't move.
-- No rack's heaviest phase ends up carrying more than its heaviest phase does now.
 - The loads and spreads that go into the tables are those before and after the moves, for each rack and for the row.
 - If the moves, in any order, could push a phase over the rating and above its present load, the report has a CAUTION.
-- A rack gets one of its own search's plans whole, or no moves. It gets none unless that search exited cleanly, with plans that give each server one phase and move no fixed one. Such plans are never refused as malformed.
+- Short of the last resort, a rack gets one of its own search's plans whole, or no moves, and its heaviest phase carries no more than its heaviest does now.
+- A rack gets no moves unless its search exited cleanly, with plans that give each server one phase and move no fixed one. Such plans are never refused as malformed.
 - A row that already meets both limits gets an OK, and no move is listed.
 - If the verdict is NO PLAN, no move is listed, and the current wiring really does break a limit.
+- It says that no allowed wiring meets both limits only when none does. With up to 12 servers that may move, it never says that there are too many wirings, so there's a plan whenever one is possible.
 - It exits with 0 just when it has printed an OK, and with 1 just when it has printed a NO PLAN.
 
-**Checked on every run:** before a plan is called OK, the row's loads are added up again, exactly, and compared with the rating and the balance limit. It's proved that this check is right and can't be skipped, and that it's made on the row that the listed moves give. If the picked plans ever failed it, the program would stop with no report.
+**Checked on every run:** before a plan is called OK, the row's loads are added up again, exactly, and compared with the rating and the balance limit. It's proved that this check is right and can't be skipped, and that it's made on the row that the listed moves give. A wiring from the last resort is checked in the same way for a rack whose heaviest phase would carry more than its heaviest does now. If a plan ever failed either check, the program would stop with no report.
 
 **Only tested,** since the proofs stop here:
 - Reading the options, splitting the file into records and cells, and reading a record's names, draw, phase and fixed mark. Generated files check that a valid file is accepted, that each server is just as its line says, that stray quotes can't hide a line, and that names which differ only invisibly are refused.
 - Running and timing the processes, sending each its rack, telling whose output and exit status is whose, and the log. Scripts time out and kill real searches.
-- That a plan is found when some choice of the racks' plans fits, and that it's the best choice. The searches and the merge are compared with brute force on small inputs.
+- That the racks' own plans are used when some choice of them fits, and that it's the best choice. That the last resort gives a small row the fewest moves, and then the smallest spread. The searches, the merge and the last resort are compared with brute force on small inputs.
 - That a search leaves no rack worse off. A row of just one small rack gets a plan if any wiring meets the limits and leaves it no worse off.
 - Laying out the tables, the words after a rack's name, the list of failed searches, and the lines of a CAUTION. On generated rows, a separate reader carries out the printed report, and checks its moves, loads, counts, timeouts, caution and verdict. A script checks the moves and loads for rows of up to 2,000 racks.
 

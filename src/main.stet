@@ -5,6 +5,7 @@ import cli
 import io
 import unix
 import ./inventory
+import ./last_resort
 import ./limits { Limits }
 import ./merge
 import ./protocol
@@ -41,9 +42,9 @@ spec fn is_true_of(report: Report, racks: [Rack], searches: [Searched], after: [
   searches.map(search => search.rack) == racks
     and report.describes(racks, after)
     and (report.verdict is :within_limits) == report.limits.hold_for(after)
-    and (every at, search in searches { merge.is_on_offer(search, after[at]) })
     and searched.all_allow(searches, after)
     and (report.verdict is not :impossible or report.limits.are_out_of_reach(searches))
+    and (report.verdict is not :gave_up or searched.movable_in(searches) > 12)
     and if report.verdict is not :within_limits or report.limits.hold_for(racks) {
       after == racks and every section in report.sections { section.moves.is_empty() }
     }
@@ -62,6 +63,9 @@ fn plan_row(file: cli.File, options: Options) -> u8 {
       and output == laid_out.bytes
       and printed.limits == Limits { rating: options.rating, balance: options.balance_limit }
       and is_true_of(printed, racks, searches, plan.racks)
+      and if last_resort.find never called {
+        every at, search in searches { merge.is_on_offer(search, plan.racks[at]) }
+      }
   }
 
   // The exit code is 0 just when an OK was printed, and 1 just when a NO PLAN was.

@@ -1,4 +1,6 @@
-// Merges the racks' plans into one for the row. The picker proposes, and an exact check decides.
+// Merges the racks' plans into one for the row. The picker proposes, or else the last resort does,
+// and an exact check decides.
+import ./last_resort
 import ./limits { Limits }
 import ./load { Load }
 import ./picker { Choice, Choices, Cost }
@@ -22,9 +24,12 @@ pub fn merge(searches: [Searched], limits: Limits, budget: Int = picker.default_
 
   claim searched.all_allow(searches, result.racks)
   claim if result.verdict is :impossible { limits.are_out_of_reach(searches) }
+  claim if result.verdict is :gave_up { searched.movable_in(searches) > 12 }
 
-  // A rack gets one of its own search's plans whole, or no moves.
-  claim every at, search in searches { is_on_offer(search, result.racks[at]) }
+  // Short of the last resort, a rack gets one of its own search's plans whole, or no moves.
+  claim if last_resort.find never called {
+    every at, search in searches { is_on_offer(search, result.racks[at]) }
+  }
 
   // Nothing moves if no plan was found, or in a rack whose search failed.
   claim every at, search in searches {
@@ -41,18 +46,29 @@ pub fn merge(searches: [Searched], limits: Limits, budget: Int = picker.default_
   current = searches.map(search => search.rack)
   if limits.are_met_by(current) { return Plan { verdict: :within_limits, racks: current } }
 
-  choices = searches.map(search => choices_for(search))
-  verdict: Verdict = match picker.pick(choices, limits, budget) {
-    :picked(picks) => {
-      racks = List.filled_by(searches.size, at => rewire(searches[at], picks[at]))
-      if not limits.are_met_by(racks) { panic("the picked plans break a limit") }
-      return Plan { verdict: :within_limits, racks }
+  racks = match pick_plans(searches, limits, budget) {
+    some(picked) => picked
+    none => match last_resort.find(searches, limits) {
+      :found(found) => found
+      :impossible => return Plan { verdict: :impossible, racks: current }
+      :gave_up => return Plan { verdict: :gave_up, racks: current }
     }
-    :impossible => :impossible
-    :gave_up => :gave_up
   }
 
-  Plan { verdict, racks: current }
+  if not limits.are_met_by(racks) { panic("the plan breaks a limit") }
+  Plan { verdict: :within_limits, racks }
+}
+
+// Returns none if no choice among the racks' plans was found to fit.
+fn pick_plans(searches: [Searched], limits: Limits, budget: Int) -> List<Rack>? {
+  claim if result is some(racks) {
+    searched.all_allow(searches, racks)
+      and every at, search in searches { is_on_offer(search, racks[at]) }
+  }
+
+  choices = searches.map(search => choices_for(search))
+  :picked(picks) = picker.pick(choices, limits, budget) else return none
+  List.filled_by(searches.size, at => rewire(searches[at], picks[at]))
 }
 
 // The ways that a rack may be wired: its search's plans in their order, and then as it is now. A

@@ -62,10 +62,31 @@ test "a row that's right at both limits is left alone, and one that's a milliamp
 }
 
 test "a merge that runs out of room says so, and moves nothing" {
-  // These can't be split into 9 and 9, since they're all even.
-  searches = [4, 4, 4, 2, 2, 2].map(amps => proposing("{amps}A", ["B"]))
+  // The even draws can't be split into 9, 9 and 9 beside these.
+  searches = List.filled(13, proposing("2A", ["B"])) + [timed_out("1A")]
   expect merge(searches, Limits { rating: 9, balance: 9 }, budget: 1)
     == Plan { verdict: :gave_up, racks: searches.map(search => search.rack) }
+}
+
+test "a small row gets its plan even if the picker runs out of room" {
+  searches = [4, 4, 4, 2, 2, 2].map(amps => proposing("{amps}A", ["B"]))
+  expect merge(searches, Limits { rating: 9, balance: 9 }, budget: 1).verdict == :within_limits
+}
+
+test "twelve servers that may move are tried in full, however many others there are" {
+  set_time_limit(120s)
+
+  // Each draw is more than twice all the smaller ones, so no two wirings give the same loads.
+  draws = List.filled_by(12, at => Amps.units(3.pow(at)))
+  movable = proposing(draws.map(draw => "{draw}A ").join(""), ["A".repeat(12)])
+  var searches: List<Searched> = [movable, timed_out("300A 34.28B 300C")]
+  for _ in 0..500 {
+    searches.extend([timed_out("1A 1B 1C"), proposing("1A! 1B! 1C!", ["ABC"])])
+  }
+
+  plan = merge(searches, Limits { rating: 1300, balance: 0 })
+  expect plan.verdict == :within_limits and plan.racks[0].wiring() == wiring_of("B".repeat(12))
+  expect merge(searches, Limits { rating: 1299.999, balance: 9 }).verdict == :impossible
 }
 
 data SampleRack { servers: FewServers, search_fails: Bool }
@@ -79,7 +100,7 @@ fn fits(loads: [Int; 3], limits: Limits) -> Bool {
 
 fn plus(x: [Int; 3], y: [Int; 3]) -> [Int; 3] { [x[0] + y[0], x[1] + y[1], x[2] + y[2]] }
 
-test "with real searches, a plan is found just when some choice of their plans fits" (
+test "with real searches, the plan is a choice of their plans whenever one fits" (
   sample: SampleRow,
   headroom: Slack,
   balance: Slack,
@@ -104,8 +125,7 @@ test "with real searches, a plan is found just when some choice of their plans f
 
   plan = merge(searches, limits)
   if not reachable.any(loads => fits(loads, limits)) {
-    expect plan == Plan { verdict: :impossible, racks }
-    return
+    return expect_best_allowed(plan, searches, limits)
   }
 
   var after = [0; 3]
@@ -192,7 +212,7 @@ test "whatever the searches offer, the plan is the best choice of whole plans" (
   if is_fine_now {
     expect plan == Plan { verdict: :within_limits, racks: searches.map(search => search.rack) }
   } else if fitting.is_empty() {
-    expect plan == Plan { verdict: :impossible, racks: searches.map(search => search.rack) }
+    expect_best_allowed(plan, searches, limits)
   } else if fits(candidates[0].loads, limits) {
     expect plan.verdict == :within_limits and wirings == candidates[0].wirings
   } else {
@@ -200,12 +220,8 @@ test "whatever the searches offer, the plan is the best choice of whole plans" (
     expect chosen is some(best) and fitting.all(other => best.rank() <= other.rank())
   }
 
-  // With almost no room it may give up, but not on a row that's fine as it is.
-  match merge(searches, limits, budget: 1).verdict {
-    :within_limits => expect not fitting.is_empty()
-    :impossible => expect fitting.is_empty()
-    :gave_up => expect not is_fine_now
-  }
+  // With almost no room the picker may give up, but that doesn't change the verdict.
+  expect merge(searches, limits, budget: 1).verdict == plan.verdict
 }
 
 // The ticket's rule for what's allowed, which doesn't look at what the search proposed.
@@ -228,9 +244,17 @@ fn allowed_loads(searches: [Searched]) -> List<([Int; 3], Int)> {
   ends
 }
 
-// What a small row has to get when no choice among its racks' plans fits.
+// What a row has to get when no choice among its racks' plans fits.
 fn expect_best_allowed(plan: Plan, searches: [Searched], limits: Limits) {
   fitting = allowed_loads(searches).filter(((loads, _)) => fits(loads, limits))
+
+  // Only a small row is promised the best.
+  open = searches.filter(search => search.outcome is :proposed(_))
+  if open.sum(search => search.rack.servers.count(server => not server.is_fixed)) > 12 {
+    expect fitting.is_empty() or plan.verdict != :impossible
+    return
+  }
+
   best = fitting.map(((loads, moves)) => (moves, spread(loads))).min() else {
     expect plan == Plan { verdict: :impossible, racks: searches.map(search => search.rack) }
     return

@@ -192,10 +192,9 @@ fn verdict_line(verdict: Verdict, count: Int) -> Text {
 
   match verdict {
     :within_limits => "OK: with {count_of(count)}, the row is within both limits."
-    :impossible =>
-      "NO PLAN: no choice of the racks' plans meets both limits. Keep the current wiring."
+    :impossible => "NO PLAN: no allowed wiring meets both limits. Keep the current wiring."
     :gave_up =>
-      "NO PLAN: there are too many choices of the racks' plans to try them all, and none that was "
-        + "tried meets both limits. Keep the current wiring."
+      "NO PLAN: there are too many wirings to try them all, and none that was tried meets both "
+        + "limits. Keep the current wiring."
   }
 }

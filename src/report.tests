@@ -49,9 +49,12 @@ test "a rack's heading says what became of its plan" {
   expect summary(proposing(rack, ["AA"]), rack) == "no moves"
 }
 
-test "giving up is told apart from ruling every choice out" {
-  expect verdict_line(:impossible, 0).starts_with("NO PLAN: no choice")
-  expect verdict_line(:gave_up, 0).contains("too many choices")
+test "giving up is told apart from ruling every wiring out" {
+  expect verdict_line(:impossible, 0)
+    == "NO PLAN: no allowed wiring meets both limits. Keep the current wiring."
+  expect verdict_line(:gave_up, 0)
+    == "NO PLAN: there are too many wirings to try them all, and none that was tried meets both "
+      + "limits. Keep the current wiring."
 }
 
 test "a name can't forge a line of the report" {

@@ -1,7 +1,7 @@
 // A rack together with what came of its search.
 import exec
 import ./protocol
-import ./row { Rack, Wiring }
+import ./row { Rack, Server, Wiring }
 
 pub type Outcome =
   | proposed(List<Wiring>)
@@ -25,6 +25,23 @@ pub type Searched { pub readonly rack: Rack, pub readonly outcome: Outcome }
   claim if @outcome is :proposed(plans) {
     plans.size > 0 and every plan in plans { @rack.allows(plan) }
   }
+
+pub fn Searched.may_move(self, server: Server) -> Bool {
+  @outcome is :proposed(_) and not server.is_fixed
+}
+
+pub fn Searched.movable_count(self) -> Int { @rack.servers.count(server => @may_move(server)) }
+
+// How many servers aren't fixed, and aren't in a rack whose search failed.
+pub spec fn movable_in(searches: [Searched]) -> Int {
+  searches.sum(search => {
+    if search.outcome is :proposed(_) {
+      search.rack.servers.count(server => not server.is_fixed)
+    } else {
+      0
+    }
+  })
+}
 
 // What the README calls an allowed wiring, for one rack.
 pub spec fn Searched.allows(self, after: Rack) -> Bool {
