@@ -37,3 +37,4 @@ None.
 - If every rack's first plan fits together, all are kept. Otherwise the merge drops the moves of as few racks as it can, using fallbacks where they help, then takes the fewest moves, and then the smallest spread. It does that when either limit would be broken, and not just the rating.
 - Short of the last resort, a rack gets one of its plans whole, or no moves. The last resort isn't tried if a choice of those fits, even if it would take fewer moves.
 - With too many combinations to try, the merge follows the most promising. Its plan may then not be the cheapest, and if it finds none, the last resort is tried.
+- A row with more than 12 servers that may move is told that no allowed wiring meets the limits just when none would even if each server's draw could be split among the phases.

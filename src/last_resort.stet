@@ -1,4 +1,5 @@
 // Looks for any allowed wiring that meets the limits, when no choice of the racks' plans does.
+import ./bounds
 import ./exhaustive
 import ./limits { Limits }
 import ./row { Phase, Rack }
@@ -16,6 +17,7 @@ pub fn find(searches: [Searched], breaker: Limits) -> Answer {
   claim if result is :impossible { breaker.are_out_of_reach(searches) }
   claim if result is :gave_up { searched.movable_in(searches) > 12 }
 
+  if bounds.rule_out(searches, breaker) { return :impossible }
   if searches.sum(search => search.movable_count()) > max_exact { return :gave_up }
   phases = exhaustive.best_phases(searches, breaker) else return :impossible
   :found(rewire_row(searches, phases))

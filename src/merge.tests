@@ -68,6 +68,11 @@ test "a merge that runs out of room says so, and moves nothing" {
     == Plan { verdict: :gave_up, racks: searches.map(search => search.rack) }
 }
 
+test "a large row that draws more than three phases can carry is known to have no plan" {
+  searches = List.filled(14, proposing("2A", ["B"]))
+  expect merge(searches, Limits { rating: 9, balance: 9 }).verdict == :impossible
+}
+
 test "a small row gets its plan even if the picker runs out of room" {
   searches = [4, 4, 4, 2, 2, 2].map(amps => proposing("{amps}A", ["B"]))
   expect merge(searches, Limits { rating: 9, balance: 9 }, budget: 1).verdict == :within_limits
