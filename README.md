@@ -46,7 +46,7 @@ A wiring is *allowed* when:
 - fixed servers stay where they are, and so does every server of a rack whose search failed; and
 - no rack's heaviest phase carries more than that rack's heaviest phase does now. Equal is allowed, and it may be a different phase.
 
-The last resort may take any allowed wiring, even one that widens a rack's spread, or that the rack's search didn't propose. Its answer is exact for a row with **up to 12 servers that may move**. Such a row gets a plan whenever an allowed wiring meets both limits, with the fewest moves, and of those the smallest row spread.
+The last resort may take any allowed wiring, even one that widens a rack's spread, or that the rack's search didn't propose. Its answer is exact for a row with **up to 12 servers that may move**. Such a row gets a plan whenever an allowed wiring meets both limits, with the fewest moves, and of those the smallest row spread. A larger row gets the best found in a fixed amount of work, which takes a second or two, so its report is repeatable too. That may have some moves to spare, and may miss a wiring that only just meets the limits.
 
 The first of these lines is printed only when it's certain. Only a larger row can get the second.
 
@@ -75,6 +75,7 @@ The first of these lines is printed only when it's certain. Only a larger row ca
 - Reading the options, splitting the file into records and cells, and reading a record's names, draw, phase and fixed mark. Generated files check that a valid file is accepted, that each server is just as its line says, that stray quotes can't hide a line, and that names which differ only invisibly are refused.
 - Running and timing the processes, sending each its rack, telling whose output and exit status is whose, and the log. Scripts time out and kill real searches.
 - That the racks' own plans are used when some choice of them fits, and that it's the best choice. That the last resort gives a small row the fewest moves, and then the smallest spread. The searches, the merge and the last resort are compared with brute force on small inputs.
+- That the last resort finds a plan for a larger row. A script checks that it finds the fewest moves for three rows of 200 servers, and a plan for one of 8,000.
 - That a search leaves no rack worse off. A row of just one small rack gets a plan if any wiring meets the limits and leaves it no worse off.
 - Laying out the tables, the words after a rack's name, the list of failed searches, and the lines of a CAUTION. On generated rows, a separate reader carries out the printed report, and checks its moves, loads, counts, timeouts, caution and verdict. A script checks the moves and loads for rows of up to 2,000 racks.
 

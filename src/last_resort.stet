@@ -1,4 +1,5 @@
 // Looks for any allowed wiring that meets the limits, when no choice of the racks' plans does.
+import ./anneal
 import ./bounds
 import ./exhaustive
 import ./limits { Limits }
@@ -18,8 +19,12 @@ pub fn find(searches: [Searched], breaker: Limits) -> Answer {
   claim if result is :gave_up { searched.movable_in(searches) > 12 }
 
   if bounds.rule_out(searches, breaker) { return :impossible }
-  if searches.sum(search => search.movable_count()) > max_exact { return :gave_up }
-  phases = exhaustive.best_phases(searches, breaker) else return :impossible
+  phases = if searches.sum(search => search.movable_count()) <= max_exact {
+    exhaustive.best_phases(searches, breaker) else return :impossible
+  } else {
+    anneal.best_phases(searches, breaker) else return :gave_up
+  }
+
   :found(rewire_row(searches, phases))
 }
 

@@ -97,7 +97,22 @@ check_plan 30 1100 5
 plain_row 2000 4
 check_plan 2000 7000 1
 
-for seed in 2 9 21; do
-  lopsided_row $seed
+# The same, offsetting a rack that's all fixed.
+echo store,array,2500,A,yes >> row.csv
+check_plan 2001 7500 1 may_widen
+
+# check_lopsided SEED MOVES: the fewest moves were worked out apart, by an exact search.
+check_lopsided() {
+  lopsided_row "$1"
   check_plan 11 200 13 may_widen
-done
+  grep -qx "OK: with $2 moves, the row is within both limits." out
+}
+
+check_lopsided 2 20
+check_lopsided 9 18
+check_lopsided 21 17
+
+# The report is the same on every run.
+mv out first
+check_plan 11 200 13 may_widen
+cmp first out

@@ -1,0 +1,153 @@
+// Searches a row that has too many wirings to try, by simulated annealing.
+//
+// It keeps changing a few servers at random, and undoes most changes that cost more than they save.
+// The cost is the number of moves, plus a price for each milliamp over the limits. The price starts
+// low and rises, so the moves that help most come first. The seed and the number of tries are
+// fixed, so a row gets the same plan on every run.
+import random
+import ./limits { Limits }
+import ./load { Load }
+import ./row { Phase, Reading }
+import ./searched { Searched }
+
+// A round starts again from the current wiring for each of these. A cool one finds fewer moves, and
+// a hot one is better at rearranging a rack that has little room.
+const heats: [F64] = [1, 1, 1, 1, 1.5, 2, 4, 8]
+const stages_per_round = 100
+pub const default_tries_per_stage = 10_000
+
+// A rack with little room may only take several moves together.
+const max_changes = 4
+
+data Movable { rack: Size, draw: Reading, home: Phase }
+
+// The rack's servers that may move are at `first..first + count`.
+data Room { peak: F64, first: Size, count: Size }
+
+// `phases` has a phase for each server that may move, and `racks` has each rack's load.
+data Trial { phases: List<Phase>, racks: List<Load>, row: Load, moves: Int }
+
+type Search {
+  breaker: Limits,
+  servers: List<Movable>,
+  rooms: List<Room>,
+  trial: Trial,
+  best: Trial? = none,
+  rng: random.Rng,
+}
+
+// Returns a phase for each server that may move, in the row's order. Of the wirings that were tried
+// and meet the limits, it has the fewest moves, and then the smallest spread.
+pub fn best_phases(
+  searches: [Searched],
+  breaker: Limits,
+  tries_per_stage: Int = default_tries_per_stage,
+) -> List<Phase>? {
+  var search = Search(searches, breaker)
+  start = copy search.trial
+
+  // At first only the largest draw is worth a move, and in the end a tenth of the smallest is.
+  draws = search.servers.map(server => load.milliamps(server.draw)).filter(draw => draw > 0)
+  first_price = 1 / (try draws.max())
+  last_price = 10 / (try draws.min())
+
+  // The more servers there are, the cooler it has to be for few of them to move just by chance.
+  warmth = 2 / F64(2 * search.servers.size).ln()
+  for heat in heats {
+    search.trial = start
+    for stage in 1..=stages_per_round {
+      progress = F64(stage) / F64(stages_per_round)
+      price = between(first_price, last_price * heat, progress)
+      temperature = between(warmth * heat, warmth / 3, progress)
+      for _ in 0..tries_per_stage { search.try_change(price, temperature) }
+    }
+  }
+
+  search.best?.phases
+}
+
+// Equal steps of progress change the result by equal ratios.
+fn between(first: F64, last: F64, progress: F64) -> F64 { first * (last / first).pow(progress) }
+
+fn Search.new(searches: [Searched], breaker: Limits) -> Search {
+  var servers = List<Movable>(), rooms = List<Room>()
+  var trial = Trial { phases: [], racks: [], row: Load {}, moves: 0 }
+  for rack, search in searches {
+    now = Load.of_rack(search.rack)
+    rooms.push(Room { peak: now.heaviest(), first: servers.size, count: search.movable_count() })
+    trial.racks.push(now)
+    trial.row += now
+    for server in search.rack.servers {
+      if not search.may_move(server) { continue }
+      servers.push(Movable { rack, draw: server.draw, home: server.phase })
+      trial.phases.push(server.phase)
+    }
+  }
+
+  Search { breaker, servers, rooms, trial, rng: random.new(1) }
+}
+
+fn Search.try_change(edit self, price: F64, temperature: F64) {
+  cost = @cost(price)
+  var changes = [(0, Phase.a); max_changes], at = @rng.below(@servers.size)
+  count = @rng.between(1, max_changes)
+  for change in 0..count {
+    if change > 0 { at = @next_after(at) }
+    from = @trial.phases[at]
+    changes[change] = (at, from)
+    @move(at, Phase.all[(Int(from) + @rng.between(1, 2)) % 3])
+  }
+
+  if changes[..count].all(((changed, _)) => @keeps_peak(@servers[changed].rack)) {
+    @keep_trial_if_best()
+    rise = @cost(price) - cost
+    if rise <= 0 or @rng.chance((-rise / temperature).exp()) { return }
+  }
+
+  for _, (changed, from) in reverse changes[..count] { @move(changed, from) }
+}
+
+// It's mostly a server of the same rack, since that can make room for this one's move.
+fn Search.next_after(edit self, at: Int) -> Int {
+  if @rng.below(4) == 0 { return @rng.below(@servers.size) }
+  room = @rooms[@servers[at].rack]
+  room.first + @rng.below(room.count)
+}
+
+fn Search.move(edit self, at: Int, to: Phase) {
+  server = @servers[at]
+  if server.draw == 0 { return }  // Its move could only waste the electrician's time.
+
+  from = @trial.phases[at]
+  change = Load.on(to, server.draw) - Load.on(from, server.draw)
+  @trial.phases[at] = to
+  @trial.racks[server.rack] += change
+  @trial.row += change
+  @trial.moves += Int(to != server.home) - Int(from != server.home)
+}
+
+fn Search.keeps_peak(self, rack: Size) -> Bool {
+  @trial.racks[rack].heaviest() <= @rooms[rack].peak
+}
+
+fn Search.cost(self, price: F64) -> F64 { F64(@trial.moves) + price * @excess() }
+
+// How far the row is over the limits, in milliamps. Each phase and each gap counts, so that a move
+// that only helps the middle phase is still worth something.
+fn Search.excess(self) -> F64 {
+  gaps = @trial.row.gaps()
+  over(@trial.row, @breaker.rating) + over(gaps.higher_of(-gaps), @breaker.balance)
+}
+
+fn over(loads: Load, limit: Reading) -> F64 {
+  most = load.milliamps(limit)
+  max(loads.a - most, 0) + max(loads.b - most, 0) + max(loads.c - most, 0)
+}
+
+fn Search.keep_trial_if_best(edit self) {
+  if @excess() > 0 { return }
+  if @best is some(best) and best.rank() <= @trial.rank() { return }
+  @best = @trial
+}
+
+fn Trial.rank(self) -> (Int, F64) { (@moves, @row.spread()) }
