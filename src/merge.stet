@@ -67,7 +67,7 @@ fn pick_plans(searches: [Searched], limits: Limits, budget: Int) -> List<Rack>? 
   }
 
   choices = searches.map(search => choices_for(search))
-  :picked(picks) = picker.pick(choices, limits, budget) else return none
+  picks = try picker.pick(choices, limits, budget)
   List.filled_by(searches.size, at => rewire(searches[at], picks[at]))
 }
 

@@ -17,10 +17,6 @@ Cost is Ordered
 pub data Choice { load: Load, cost: Cost }
 pub type Choices = List<Choice> where it.size > 0
 
-// `picked` has the position of each rack's choice. `impossible` means that every combination was
-// ruled out, and `gave_up` that some were never tried.
-pub type Answer = picked(List<Size>) | impossible | gave_up
-
 // `load` is the whole row's, with the racks that are still to come on their first choices. `parent`
 // is the combination in the previous round that this one extends by `choice`.
 data Combination { load: Load, cost: Cost, parent: Size, choice: Size }
@@ -28,11 +24,12 @@ data Combination { load: Load, cost: Cost, parent: Size, choice: Size }
 // The most that some racks can lower each phase, and lower and raise each gap between phases.
 data Reach { lowest: Load = Load {}, lowest_gaps: Load = Load {}, highest_gaps: Load = Load {} }
 
-pub fn pick(racks: [Choices], limits: Limits, budget: Int = default_budget) -> Answer {
+// Returns the position of each rack's choice, or none if no combination that was tried fits.
+pub fn pick(racks: [Choices], limits: Limits, budget: Int = default_budget) -> List<Size>? {
   var start = Load {}
   for choices in racks { start += choices[0].load }
-  if excess(start, limits) == 0 { return :picked(List.filled(racks.size, 0)) }
-  if start.total() > 3 * load.milliamps(limits.rating) { return :impossible }
+  if excess(start, limits) == 0 { return List.filled(racks.size, 0) }
+  if start.total() > 3 * load.milliamps(limits.rating) { return none }
 
   // The racks that can change the most go first, which leaves the fine adjustments for last.
   order =
@@ -43,20 +40,16 @@ pub fn pick(racks: [Choices], limits: Limits, budget: Int = default_budget) -> A
   var rounds: List<List<Combination>> = [
     [Combination { load: start, cost: Cost {}, parent: 0, choice: 0 }],
   ]
-  var has_tried_all = true
   for round, at in order {
     var combinations = extend(rounds[round], racks[at], reaches[round], limits)
-    if combinations.is_empty() {
-      return if has_tried_all { :impossible } else { :gave_up }
-    }
+    if combinations.is_empty() { return none }
 
     combinations.sort_by(each => (excess(each.load, limits), each.cost, each.load.spread()))
-    if combinations.size > width { has_tried_all = false }
     rounds.push(combinations.first_items(width))
   }
 
   // Nothing is within reach after the last rack, so whatever is left meets the limits.
-  :picked(trace_back(rounds, order))
+  trace_back(rounds, order)
 }
 
 // How far the row's load is over the limits, in milliamps.

@@ -56,33 +56,30 @@ test "the pick is the best of every combination" (
 
   answer = pick(choices, limits)
   if judge(racks, all_picks[0], rating, balance) is not none {
-    expect answer == :picked(all_picks[0])
+    expect answer == all_picks[0]
   } else if best is none {
-    expect answer == :impossible
+    expect answer is none
   } else {
-    expect answer is :picked(picks) and judge(racks, picks, rating, balance) == best
+    expect answer is some(picks) and judge(racks, picks, rating, balance) == best
   }
 
-  // With almost no room it may give up, but what it does say is still true.
-  match pick(choices, limits, budget: 1) {
-    :picked(picks) => expect judge(racks, picks, rating, balance) is not none
-    :impossible => expect best is none
-    :gave_up => {}
+  // With almost no room it may find nothing, but what it does pick still fits.
+  if pick(choices, limits, budget: 1) is some(picks) {
+    expect judge(racks, picks, rating, balance) is not none
   }
 }
 
-test "running out of room isn't reported as impossible" {
+test "nothing is picked if nothing fits, with room or without" {
   // These can't be split into 9 and 9, since they're all even.
   racks: List<Choices> = [4, 4, 4, 2, 2, 2].map(amps => [choice(amps, 0, 0), choice(0, amps, 0)])
-  expect pick(racks, Limits { rating: 9, balance: 9 }) == :impossible
-  expect pick(racks, Limits { rating: 9, balance: 9 }, budget: 1) == :gave_up
+  expect pick(racks, Limits { rating: 9, balance: 9 }, each(default_budget, 1)) is none
 }
 
 test "sixty racks with an odd server each are spread evenly" {
   moved = Cost { moves: 1 }
   choices: Choices = [choice(5, 0, 0), choice(0, 5, 0, moved), choice(0, 0, 5, moved)]
   answer = pick(List.filled(60, choices), Limits { rating: 100, balance: 0 })
-  expect answer is :picked(picks) and [0, 1, 2].all(at => picks.count(each => each == at) == 20)
+  expect answer is some(picks) and [0, 1, 2].all(at => picks.count(each => each == at) == 20)
 }
 
 test "forty unlike racks, too many to try in full, are brought within a tenth of an amp" {
@@ -93,8 +90,7 @@ test "forty unlike racks, too many to try in full, are brought within a tenth of
     racks.push(Phase.all.map(phase => Choice { load: Load.on(phase, draw), cost: Cost {} }))
   }
 
-  :picked(picks) =
-    pick(racks, Limits { rating: 1000, balance: 0.1 }) else panic("nothing was picked")
+  picks = pick(racks, Limits { rating: 1000, balance: 0.1 }) else panic("nothing was picked")
   var total = Load {}
   for at, choices in racks { total += choices[picks[at]].load }
   expect total.spread() <= 100
