@@ -11,10 +11,14 @@ None.
 5. A server that I marked fixed never moves.
 6. A rack whose search timed out, crashed or returned a malformed plan stays as it is.
 7. The report is about every line of my file, and making its moves gives the loads that it prints.
-8. If the moves could push a phase over the rating on the way, I'm warned.
+8. If the moves could push a phase over the rating on the way, I'm warned, or else given a work order.
 9. I'm told that no allowed wiring meets the limits only when none does.
 10. No plan loads a rack's heaviest phase more than it's loaded now.
 11. A row that already meets both limits gets no moves.
+12. Every step of a work order is safe, when the steps are done in order.
+13. Doing a work order's steps gives the loads that it prints, and leaves every server plugged in.
+14. A work order touches only the servers that change phase, and moves none twice.
+15. A row that gets a plan without `--work-order` gets one with it, in no more moves.
 
 ## Other rules
 **The file**
@@ -31,10 +35,14 @@ None.
 - Besides its first plan, a search offers up to seven fallbacks: the closest balance, plans that leave the rack's unevenness on other phases, and the closest balance that keeps to the rack's share of the rating, or comes nearest to it. If any of them is malformed, all are refused.
 - A search's time limit runs from its own start. One that couldn't start is listed as crashed. A failed search isn't run again.
 
-**The merge**
+**The merge** (with `--work-order`, its plan is only the one to beat)
 - The searches run even if the row already meets both limits, and those that fail are listed. A rack whose first plan had moves is then headed as in `no moves (1 proposed, but left out)`.
 - A search's plan that would load its rack's heaviest phase more is passed over. That doesn't make the reply malformed.
 - If every rack's first plan fits together, all are kept. Otherwise the merge drops the moves of as few racks as it can, using fallbacks where they help, then takes the fewest moves, and then the smallest spread. It does that when either limit would be broken, and not just the rating.
 - Short of the last resort, a rack gets one of its plans whole, or no moves. The last resort isn't tried if a choice of those fits, even if it would take fewer moves.
 - With too many combinations to try, the merge follows the most promising. Its plan may then not be the cheapest, and if it finds none, the last resort is tried.
 - A row with more than 12 servers that may move is told that no allowed wiring meets the limits just when none would even if each server's draw could be split among the phases.
+
+**The work order**
+- A phase that starts over the rating may stay over it for some steps. Nothing is put on it until there's room, not even a server that draws nothing.
+- Several servers may be waiting at the same time.
