@@ -21,6 +21,14 @@ pub fn Load.of_rack(rack: Rack) -> Load {
   load
 }
 
+pub fn Load.at(self, phase: Phase) -> F64 {
+  match phase {
+    :a => @a
+    :b => @b
+    :c => @c
+  }
+}
+
 pub fn Load.total(self) -> F64 { @a + @b + @c }
 pub fn Load.heaviest(self) -> F64 { max(@a, max(@b, @c)) }
 pub fn Load.lightest(self) -> F64 { min(@a, min(@b, @c)) }

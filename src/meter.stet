@@ -1,0 +1,42 @@
+// Follows the loads on a row while steps are tried and taken back.
+import ./load { Load }
+import ./row { Rack, Reading }
+import ./steps { Action, Change }
+
+// `peaks` has what each rack's heaviest phase carried before the work began.
+pub type Meter { rating: F64, peaks: List<F64>, racks: List<Load>, row: Load }
+
+pub fn Meter.new(racks: [Rack], rating: Reading) -> Meter {
+  loads = racks.map(rack => Load.of_rack(rack))
+  var total = Load {}
+  for each in loads { total += each }
+  peaks = loads.map(each => each.heaviest())
+  Meter { rating: load.milliamps(rating), peaks, racks: loads, row: total }
+}
+
+// Whether it's safe to put the server on its new phase now.
+pub fn Meter.has_room(self, change: Change) -> Bool {
+  draw = load.milliamps(change.draw)
+  @row.at(change.to) + draw <= @rating
+    and @racks[change.rack].at(change.to) + draw <= @peaks[change.rack]
+}
+
+pub fn Meter.apply(edit self, action: Action, change: Change) {
+  @add(change.rack, effect(action, change))
+}
+
+pub fn Meter.undo(edit self, action: Action, change: Change) {
+  @add(change.rack, -effect(action, change))
+}
+
+fn Meter.add(edit self, rack: Size, difference: Load) {
+  @racks[rack] += difference
+  @row += difference
+}
+
+fn effect(action: Action, change: Change) -> Load {
+  var difference = Load {}
+  if action.takes_off { difference -= Load.on(change.from, change.draw) }
+  if action.puts_on { difference += Load.on(change.to, change.draw) }
+  difference
+}
