@@ -16,9 +16,11 @@ pub fn Meter.new(racks: [Rack], rating: Reading) -> Meter {
 
 // Whether it's safe to put the server on its new phase now.
 pub fn Meter.has_room(self, change: Change) -> Bool {
-  draw = load.milliamps(change.draw)
-  @row.at(change.to) + draw <= @rating
-    and @racks[change.rack].at(change.to) + draw <= @peaks[change.rack]
+  @row.at(change.to) + load.milliamps(change.draw) <= @rating and @rack_has_room(change)
+}
+
+pub fn Meter.rack_has_room(self, change: Change) -> Bool {
+  @racks[change.rack].at(change.to) + load.milliamps(change.draw) <= @peaks[change.rack]
 }
 
 pub fn Meter.apply(edit self, action: Action, change: Change) {

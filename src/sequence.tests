@@ -42,3 +42,26 @@ test "the fewest servers wait, and then the least draw" (seed: u64) {
   sequence = safe_sequence_for(job)
   expect (sequence.waiting.size, sequence.waiting_draw().units) == job.least_waiting()
 }
+
+test "many changes get a safe sequence too" (seed: u64) {
+  var rng = random.new(seed)
+  (racks, servers) = each((1, 30), (4, 8), (20, 3))
+  _ = safe_sequence_for(random_job(edit rng, racks, servers))
+}
+
+test "among many changes, each swap has one server wait, and a move that it holds up has none" {
+  var racks: List<(Str, Str)> = [("1C 3A 2B 1B", "ABAC")]
+  racks.extend(List.filled(each(6, 300), ("3A 2B", "BA")))
+  job = job_of(racks, 10_000)
+  expect safe_sequence_for(job).waiting.size == racks.size
+  expect sequence_for(job, max_waits: racks.size - 1) is none
+}
+
+test "some attempts do as well as trying every sequence" {
+  var rng = random.new(u64(each(0..40)))
+  job = random_job(edit rng, 3, 4)
+  changes = steps.changes_between(job.before, job.after)
+  var meter = Meter(job.before, job.rating)
+  expect try_some_sequences(edit meter, changes, 12).map(found => found.waiting.size)
+    == try_every_sequence(edit meter, changes, 12).map(found => found.waiting.size)
+}
