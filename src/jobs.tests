@@ -96,6 +96,21 @@ pub fn Job.is_done_by(self, steps: [Step]) -> Bool {
   plugs == plugs_of(@after)
 }
 
+// The ticket's rule for short waits.
+pub fn Job.has_short_waits(self, steps: [Step]) -> Bool {
+  for at in 1..steps.size {
+    if (steps[at - 1].action, steps[at].action) is not ((:unplug, :move) | (:move, :plug)) {
+      continue
+    }
+
+    var exchanged = copy steps
+    exchanged.swap(at - 1, at)
+    if @is_done_by(exchanged) { return false }
+  }
+
+  true
+}
+
 // The fewest servers that have to wait, and then their least draw, over every order of any steps.
 pub fn Job.least_waiting(self) -> (Int, Int) {
   var known = Map<Plugs, (Int, Int)>()
