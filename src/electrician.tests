@@ -1,6 +1,7 @@
 // Reads a printed report and carries it out, as an electrician would. It shares no code with the
 // report, and expects every line to be true of the row in front of it.
 import random
+import ./jobs { Job, Plugs }
 import ./row { Amps, Phase, Rack, Reading, Server }
 import ./samples { peak, spread, totals }
 
@@ -101,19 +102,76 @@ fn make_move(edit rack: Rack, line: Str) {
   server.phase = to
 }
 
+// Does the step in a line such as "plug web (1.000 A) into phase A", which has to be safe.
+fn do_step(job: Job, edit plugs: Plugs, rack: Int, line: Str) {
+  (verb, some(rest)) = line.cut(' ') else panic("a step has a server")
+  (name, some(details)) = rest.cut_last('(') else panic("a step has a draw")
+  servers = job.before[rack].servers
+  at = servers.find_where(each => "{label(each.name)} " == name) else panic("it's there")
+  (draw, from) = (amps_text(servers[at].draw.units), servers[at].phase)
+  to = if verb == "unplug" { none } else { some(samples.wiring_of(details.last_bytes(1))[0]) }
+  expect details == match (verb, to) {
+    ("move", some(phase)) => "{draw} A) from phase {from.label} to {phase.label}"
+    ("plug", some(phase)) => "{draw} A) into phase {phase.label}"
+    else => "{draw} A) from phase {from.label}, and leave it off"
+  }
+
+  expect plugs[rack][at] == if verb == "plug" { none } else { some(from) }
+  expect not servers[at].is_fixed and to != from
+  expect job.put(edit plugs, rack, at, to)
+}
+
+// Follows the work order from the top, if there is one, and returns the row that it leaves.
+fn Page.follow_work_order(edit self, before: [Rack], rating: Int) -> List<Rack> {
+  if @next_after("Work order: do these steps in order.") is none { return copy before }
+  job = Job { before, after: [], rating: Reading(Amps.units(rating)) }
+  var plugs = jobs.plugs_of(before), number = 1
+  while @next_after("Step {number}, rack ") is some(name) {
+    rack = before.find_where(each => label(each.name) == name) else panic("it's there")
+    do_step(job, edit plugs, rack, @next_after("  ") else panic("a step says what to do"))
+    loads = Phase.all.map(phase => "{phase.label} {amps_text(job.row_load(plugs, phase))}")
+    expect @next_after("  row then: ") == loads.join(", ")
+    number += 1
+  }
+
+  expect number > 1
+  @expect_words("")
+  List.filled_by(before.size, at => {
+    before[at].rewired(plugs[at].map(phase => phase else panic("a server was left off")))
+  })
+}
+
 // `rating` and `balance` are in milliamps.
-pub fn carry_out(report: Str, before: [Rack], rating: Int, balance: Int) -> Outcome {
+pub fn carry_out(
+  report: Str,
+  before: [Rack],
+  rating: Int,
+  balance: Int,
+  has_work_order: Bool = false,
+) -> Outcome {
   var page = Page { lines: report.lines().map(line => copy line) }, racks = copy before, moves = 0
-  for edit rack in racks {
-    found = copy rack
+
+  // A work order is done first, so that the tables above it can be checked against its result.
+  var order = copy page
+  if has_work_order {
+    order.at = page.lines.size - 1
+    order.at = page.lines.find_where(line => line.starts_with("Work order")) else order.at
+  }
+
+  order_start = order.at
+  if has_work_order { racks = order.follow_work_order(before, rating) }
+
+  for position, edit rack in racks {
+    found = before[position]
     summary = page.next_after("Rack {label(rack.name)}: ") else panic("each rack has a heading")
-    var count = 0
-    while page.next_after("  move ") is some(line) {
+    var count = samples.move_count(found, rack.wiring())
+    while not has_work_order and page.next_after("  move ") is some(line) {
       make_move(edit rack, line)
       count += 1
     }
 
     expect summary.starts_with(count_text(count))
+    expect not has_work_order or summary.trim_suffix(", as its search failed") == count_text(count)
     expect peak(loads_of([rack])) <= peak(loads_of([found]))
     page.expect_loads([found], [rack])
     moves += count
@@ -130,7 +188,12 @@ pub fn carry_out(report: Str, before: [Rack], rating: Int, balance: Int) -> Outc
 
   expect none_failed == failed.is_empty() and failed.all(at => racks[at] == before[at])
   page.expect_words("")
-  page.expect_caution(before, racks, rating)
+  if has_work_order {
+    expect page.at == order_start
+    page.at = order.at
+  } else {
+    page.expect_caution(before, racks, rating)
+  }
 
   is_ok = peak(loads_of(racks)) <= rating and spread(loads_of(racks)) <= balance
   if is_ok {

@@ -1,4 +1,5 @@
 // rebalance plan FILE --rating AMPS --balance-limit AMPS [--timeout DURATION] [--jobs N]
+//   [--work-order]
 //
 // `plan` starts a copy of this program as `rebalance search` for each rack.
 import cli
@@ -25,6 +26,7 @@ data Options {
   balance_limit: Reading,  // the most that the row's heaviest and lightest phases may differ by
   timeout: Timeout = 10s,  // the time limit for each rack's search
   jobs: runner.Jobs?,      // how many searches to run at once (default: one for each CPU)
+  work_order: Bool,        // list the moves as steps, in an order that's safe to follow
 }
 
 type Timeout = Duration where it > 0s, "has to be more than 0s"
@@ -62,6 +64,7 @@ fn plan_row(file: cli.File, options: Options) -> u8 {
       and last Report.text(printed) returned laid_out
       and output == laid_out.bytes
       and printed.limits == Limits { rating: options.rating, balance: options.balance_limit }
+      and (printed.guidance is :work_order(_)) == options.work_order
       and is_true_of(printed, racks, searches, plan.racks)
       and if last_resort.find never called {
         every at, search in searches { merge.is_on_offer(search, plan.racks[at]) }
@@ -89,7 +92,7 @@ fn plan_row(file: cli.File, options: Options) -> u8 {
   })
 
   plan = merge.merge(searches, breaker)
-  io.write_stdout(Report(searches, plan, breaker).text()) catch e {
+  io.write_stdout(Report(searches, plan, breaker, options.work_order).text()) catch e {
     return io.report(3, "rebalance: the report is incomplete: {e}")
   }
 

@@ -179,6 +179,16 @@ test "moves that would overload the breaker partway come with a caution" with sc
   })
 }
 
+test "a work order takes the place of the racks' lists and the caution" with scenarios {
+  with_row("r1,a,4,A,no\nr1,b,4,A,no\nr1,c,4,C,yes\nr2,a,4,B,no\nr2,b,4,B,no\nr2,c,4,B,no", () => {
+    run = run_command("plan row.csv --rating 8 --balance-limit 0 --work-order")
+    expect run.exit_code == 0 and not run.stdout.contains("CAUTION")
+    (above, some(order)) = run.stdout.cut_text("\n\nWork order: ") else panic("there's one")
+    expect above.ends_with("Failed searches: none") and not above.contains("  move")
+    expect order.starts_with("do these steps in order.\nStep 1, rack r")
+  })
+}
+
 test "a rack whose search fails stays as it is, and the rest are planned" with scenarios {
   (script, failure) = each(
     (Script { steps: [:sleep(3s)] }, "timed out"),

@@ -6,6 +6,7 @@ import ./moves { Move }
 import ./partway { Overload }
 import ./row { Amps, Rack }
 import ./searched { Outcome, Searched }
+import ./work_order { Entry }
 
 // All that the report says, before it's laid out.
 pub data Report {
@@ -14,9 +15,12 @@ pub data Report {
   before: Loads,
   after: Loads,
   failures: Text,
-  overloads: List<Overload>,
+  guidance: Guidance,
   verdict: Verdict,
 }
+
+// How to get through the work safely. A work order is then the only list of moves that's printed.
+pub type Guidance = caution(List<Overload>) | work_order(List<Entry>)
 
 // `rack` is the name as it's printed.
 pub data Section { rack: Text, summary: Text, moves: List<Move>, before: Loads, after: Loads }
@@ -41,18 +45,27 @@ spec fn Section.describes(self, before: Rack, after: Rack) -> Bool {
 }
 
 // Making the report's moves turns the one row into the other, and its loads are those two rows'.
-// It has every overload that could come about on the way.
+// It has every overload that could come about on the way, or else a safe work order.
 pub spec fn Report.describes(self, before: [Rack], after: [Rack]) -> Bool {
   @sections.size == before.size
     and after.size == before.size
     and (every at, section in @sections { section.describes(before[at], after[at]) })
     and @before.are_of(before)
     and @after.are_of(after)
-    and partway.are_all_listed(@overloads, before, after, @limits.rating)
+    and match @guidance {
+      :caution(overloads) => partway.are_all_listed(overloads, before, after, @limits.rating)
+      :work_order(entries) => work_order.leads(entries, before, after, @limits.rating)
+    }
 }
 
-pub fn Report.new(searches: [Searched], plan: Plan, breaker: Limits) -> Report {
+pub fn Report.new(
+  searches: [Searched],
+  plan: Plan,
+  breaker: Limits,
+  has_work_order: Bool = false,
+) -> Report {
   claim result.verdict == plan.verdict and result.limits == breaker
+  claim (result.guidance is :work_order(_)) == has_work_order
   claim if row.has_distinct_names(searches.map(search => search.rack))
       and plan.racks.size == searches.size
       and every at, search in searches { row.keeps_servers(search.rack, plan.racks[at]) } {
@@ -61,24 +74,30 @@ pub fn Report.new(searches: [Searched], plan: Plan, breaker: Limits) -> Report {
 
   current = searches.map(search => search.rack)
   Report {
-    sections: List.filled_by(searches.size, at => section_for(searches[at], plan.racks[at])),
+    sections: List.filled_by(searches.size, at => {
+      section_for(searches[at], plan.racks[at], has_work_order)
+    }),
     limits: breaker,
     before: loads_of(current),
     after: loads_of(plan.racks),
     failures: failure_list(searches),
-    overloads: partway.overloads(current, plan.racks, breaker.rating),
+    guidance: if has_work_order {
+      :work_order(work_order.between(current, plan.racks, breaker.rating))
+    } else {
+      :caution(partway.overloads(current, plan.racks, breaker.rating))
+    },
     verdict: plan.verdict,
   }
 }
 
-fn section_for(search: Searched, after: Rack) -> Section {
+fn section_for(search: Searched, after: Rack, has_work_order: Bool) -> Section {
   claim if row.has_distinct_servers(search.rack) and row.keeps_servers(search.rack, after) {
     result.describes(search.rack, after)
   }
 
   Section {
     rack: row.printed(search.rack.name),
-    summary: summary(search, after),
+    summary: summary(search, after, is_brief: has_work_order),
     moves: moves.between(search.rack, after),
     before: loads_of([search.rack]),
     after: loads_of([after]),
@@ -97,39 +116,42 @@ fn loads_of(racks: [Rack]) -> Loads {
 pub fn Report.text(self) -> Text {
   // Each rack's section is there once and in order, and the verdict counts the moves in them.
   claim result.bytes
-    == @sections.flat_map(section => section.text().bytes)
+    == @sections.flat_map(section => section.text(@guidance is :caution(_)).bytes)
       + "Row: rating {@limits.rating} A, balance limit {@limits.balance} A\n".bytes
       + load_table(@before, @after).bytes
-      + "\n{@failures}\n{caution(@overloads)}{verdict_line(@verdict, @move_count())}\n".bytes
+      + "\n{@failures}\n{@guidance.text()}{verdict_line(@verdict, @move_count())}\n".bytes
 
   var text = ""
-  for section in @sections { text.add(section.text()) }
+  for section in @sections { text.add(section.text(@guidance is :caution(_))) }
 
   text.add("Row: rating {@limits.rating} A, balance limit {@limits.balance} A\n")
   text.add(load_table(@before, @after))
-  text.add("\n{@failures}\n{caution(@overloads)}{verdict_line(@verdict, @move_count())}\n")
+  text.add("\n{@failures}\n{@guidance.text()}{verdict_line(@verdict, @move_count())}\n")
   text
 }
 
 fn Report.move_count(self) -> Int { @sections.sum(section => section.moves.size) }
 
-fn Section.text(self) -> Text {
-  // Under the rack's name is a line for each of its moves, and then its loads.
+fn Section.text(self, lists_moves: Bool) -> Text {
+  // Under the rack's name is a line for each of its moves, if they're listed, and then its loads.
   claim result.bytes
     == "Rack {@rack}: {@summary}\n".bytes
-      + @moves.flat_map(move => moves.line_for(move))
+      + (if lists_moves { @moves.flat_map(move => moves.line_for(move)) } else { [] })
       + load_table(@before, @after).bytes
       + ['\n']
 
   var text = "Rack {@rack}: {@summary}\n"
-  for move in @moves { text.add(move.line()) }
+  if lists_moves {
+    for move in @moves { text.add(move.line()) }
+  }
+
   text + load_table(@before, @after) + "\n"
 }
 
-fn summary(search: Searched, after: Rack) -> Text {
+fn summary(search: Searched, after: Rack, is_brief: Bool = false) -> Text {
   :proposed(plans) = search.outcome else return "no moves, as its search failed"
   count = search.rack.moves_to(after.wiring())
-  if after.wiring() == plans[0] { return count_of(count) }
+  if is_brief or after.wiring() == plans[0] { return count_of(count) }
   if count == 0 {
     return "no moves ({search.rack.moves_to(plans[0])} proposed, but left out)"
   }
@@ -169,6 +191,18 @@ fn failure_of(outcome: Outcome) -> Text? {
     :timed_out => "timed out"
     :crashed(crash) => "crashed ({crash})"
     :malformed(reason) => "returned a malformed plan ({reason.message})"
+  }
+}
+
+fn Guidance.text(self) -> Text {
+  claim match self {
+    :caution(overloads) => result == caution(overloads)
+    :work_order(entries) => result == work_order.text(entries)
+  }
+
+  match self {
+    :caution(overloads) => caution(overloads)
+    :work_order(entries) => work_order.text(entries)
   }
 }
 

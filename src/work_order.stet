@@ -1,8 +1,11 @@
 // The work order as the electrician reads it. Other modules propose the steps, and this one does
 // them in exact arithmetic before any is printed.
+import ./meter { Meter }
 import ./moves { Move }
 import ./row { Amps, Phase, Rack, Reading }
+import ./sequence
 import ./steps { Step }
+import ./waits
 
 // `rack` and `server` are the names as they're printed, and `then` is the row after the step.
 pub data Entry { step: Step, rack: Text, server: Text, then: Totals }
@@ -87,8 +90,23 @@ pub spec fn leads(entries: [Entry], before: [Rack], after: [Rack], rating: Readi
   }
 }
 
+// `after` has to be an allowed wiring that's within the rating, or else the same as `before`.
+pub fn between(before: [Rack], after: [Rack], rating: Reading) -> List<Entry> {
+  claim leads(result, before, after, rating)
+
+  rehearse(propose(before, after, rating), before, after, rating)
+    else panic("the work order isn't safe")
+}
+
+fn propose(before: [Rack], after: [Rack], rating: Reading) -> List<Step> {
+  changes = steps.changes_between(before, after)
+  var meter = Meter(before, rating)
+  found = sequence.find(edit meter, changes, changes.size) else panic("every server may wait")
+  waits.shorten(found.steps(), meter)
+}
+
 // Returns none unless the steps safely turn the one row into the other.
-pub fn rehearse(steps: [Step], before: [Rack], after: [Rack], rating: Reading) -> List<Entry>? {
+fn rehearse(steps: [Step], before: [Rack], after: [Rack], rating: Reading) -> List<Entry>? {
   claim if result is some(entries) { leads(entries, before, after, rating) }
 
   var entries = List<Entry>(), cords = cords_of(before)

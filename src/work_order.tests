@@ -1,16 +1,8 @@
 import random
 import ./jobs { Job, job_of, random_job }
-import ./meter { Meter }
-import ./sequence
 import ./steps { Action, Change }
-import ./waits
 
-fn steps_for(job: Job) -> List<Step> {
-  var meter = Meter(job.before, job.rating)
-  changes = steps.changes_between(job.before, job.after)
-  found = sequence.find(edit meter, changes, changes.size) else panic("there's one")
-  waits.shorten(found.steps(), meter)
-}
+fn steps_for(job: Job) -> List<Step> { propose(job.before, job.after, job.rating) }
 
 fn rehearsed(job: Job, proposed: [Step]) -> List<Entry>? {
   rehearse(proposed, job.before, job.after, job.rating)
