@@ -7,7 +7,7 @@ import ./row { Phase, Rack }
 import ./searched { Searched }
 
 // A row is searched in full if no more of its servers than this may move.
-const max_exact = 12
+pub const max_exact = 12
 
 // `found` has the row as it will be. `impossible` means that no allowed wiring meets the limits,
 // and `gave_up` that some were never tried.
@@ -29,7 +29,7 @@ pub fn find(searches: [Searched], breaker: Limits) -> Answer {
 }
 
 // `phases` has a phase for each server that may move, in the row's order.
-fn rewire_row(searches: [Searched], phases: [Phase]) -> List<Rack> {
+pub fn rewire_row(searches: [Searched], phases: [Phase]) -> List<Rack> {
   claim searched.all_allow(searches, result)
 
   var racks = List<Rack>(), used = 0

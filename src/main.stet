@@ -5,6 +5,7 @@
 import cli
 import io
 import unix
+import ./fewest
 import ./inventory
 import ./last_resort
 import ./limits { Limits }
@@ -26,7 +27,7 @@ data Options {
   balance_limit: Reading,  // the most that the row's heaviest and lightest phases may differ by
   timeout: Timeout = 10s,  // the time limit for each rack's search
   jobs: runner.Jobs?,      // how many searches to run at once (default: one for each CPU)
-  work_order: Bool,        // list the moves as steps, in an order that's safe to follow
+  work_order: Bool,        // take the fewest moves, and list them as steps that are safe in order
 }
 
 type Timeout = Duration where it > 0s, "has to be more than 0s"
@@ -60,13 +61,13 @@ fn plan_row(file: cli.File, options: Options) -> u8 {
       and last inventory.parse(parsed) returned racks
       and parsed == text
       and last runner.search_all(_, _) returned searches
-      and last merge.merge(_, _, _) returned plan
+      and last Report.new(_, plan, _, _) returned _
       and last Report.text(printed) returned laid_out
       and output == laid_out.bytes
       and printed.limits == Limits { rating: options.rating, balance: options.balance_limit }
       and (printed.guidance is :work_order(_)) == options.work_order
       and is_true_of(printed, racks, searches, plan.racks)
-      and if last_resort.find never called {
+      and if not options.work_order and last_resort.find never called {
         every at, search in searches { merge.is_on_offer(search, plan.racks[at]) }
       }
   }
@@ -91,7 +92,8 @@ fn plan_row(file: cli.File, options: Options) -> u8 {
     jobs: options.jobs else Process.cpu_count(),
   })
 
-  plan = merge.merge(searches, breaker)
+  var plan = merge.merge(searches, breaker)
+  if options.work_order { plan = fewest.improve(plan, searches, breaker) }
   io.write_stdout(Report(searches, plan, breaker, options.work_order).text()) catch e {
     return io.report(3, "rebalance: the report is incomplete: {e}")
   }

@@ -179,6 +179,169 @@ test "moves that would overload the breaker partway come with a caution" with sc
   })
 }
 
+// The report's headings, and all that follows the failed searches. The electrician checks the rest.
+fn work_order_for(racks: [Str], rating: Reading, balance: Reading) -> Text {
+  var wired = List<Rack>(), outline = ""
+  for at, servers in racks {
+    var rack = rack_of(servers, "r{at + 1}")
+    for number, edit server in rack.servers { server.name = "{Char("abcd"[at])}-{number + 1}" }
+    wired.push(rack)
+  }
+
+  with_row(lines_for(wired), () => {
+    run = run_command("plan row.csv --rating {rating} --balance-limit {balance} --work-order")
+    outcome =
+      electrician.carry_out(run.stdout, wired, rating.units, balance.units, has_work_order: true)
+    expect run.exit_code == if outcome.is_ok { 0 } else { 1 }
+    (tables, some(rest)) = run.stdout.cut_text("Failed searches: none\n") else panic("none failed")
+    outline =
+      tables.lines().filter(line => line.starts_with("Rack")).join("\n") + "\n" + rest.trim_end()
+  })
+
+  outline
+}
+
+test "a work order goes rack by rack if that's safe" with scenarios {
+  expect work_order_for(["2A 5B!", "2.5B 2A 6A!"], 7, 2) == """
+    Rack r1: 1 move
+    Rack r2: 2 moves
+
+    Work order: do these steps in order.
+    Step 1, rack r1
+      move a-1 (2.000 A) from phase A to C
+      row then: A 8.000, B 7.500, C 2.000
+    Step 2, rack r2
+      move b-1 (2.500 A) from phase B to C
+      row then: A 8.000, B 5.000, C 4.500
+    Step 3, rack r2
+      move b-2 (2.000 A) from phase A to C
+      row then: A 6.000, B 5.000, C 6.500
+
+    OK: with 3 moves, the row is within both limits.
+    """
+}
+
+test "a work order goes back to a rack once the row has room" with scenarios {
+  expect work_order_for(["2B 3B", "3C! 5A! 5.5A"], 9, 1.5) == """
+    Rack r1: 2 moves
+    Rack r2: 1 move
+
+    Work order: do these steps in order.
+    Step 1, rack r1
+      move a-2 (3.000 A) from phase B to C
+      row then: A 10.500, B 2.000, C 6.000
+    Step 2, rack r2
+      move b-3 (5.500 A) from phase A to B
+      row then: A 5.000, B 7.500, C 6.000
+    Step 3, rack r1
+      move a-1 (2.000 A) from phase B to A
+      row then: A 7.000, B 5.500, C 6.000
+
+    OK: with 3 moves, the row is within both limits.
+    """
+}
+
+test "a move is put off until its rack has room" with scenarios {
+  expect work_order_for(["1A 4B", "5A! 2B!"], 7, 2) == """
+    Rack r1: 2 moves
+    Rack r2: no moves
+
+    Work order: do these steps in order.
+    Step 1, rack r1
+      move a-2 (4.000 A) from phase B to C
+      row then: A 6.000, B 2.000, C 4.000
+    Step 2, rack r1
+      move a-1 (1.000 A) from phase A to B
+      row then: A 5.000, B 3.000, C 4.000
+
+    OK: with 2 moves, the row is within both limits.
+    """
+}
+
+test "a server waits when no move has room" with scenarios {
+  expect work_order_for(["1B! 5B 3.5B", "4.5A 3.5A"], 8, 2) == """
+    Rack r1: 2 moves
+    Rack r2: 1 move
+
+    Work order: do these steps in order.
+    Step 1, rack r1
+      move a-2 (5.000 A) from phase B to C
+      row then: A 8.000, B 4.500, C 5.000
+    Step 2, rack r1
+      unplug a-3 (3.500 A) from phase B, and leave it off
+      row then: A 8.000, B 1.000, C 5.000
+    Step 3, rack r2
+      move b-1 (4.500 A) from phase A to B
+      row then: A 3.500, B 5.500, C 5.000
+    Step 4, rack r1
+      plug a-3 (3.500 A) into phase A
+      row then: A 7.000, B 5.500, C 5.000
+
+    OK: with 3 moves, the row is within both limits.
+    """
+}
+
+test "a work order prefers no waits to a smaller spread" with scenarios {
+  expect work_order_for(["1B 5A! 6A", "1.5B! 7A"], 8, 3) == """
+    Rack r1: 2 moves
+    Rack r2: 1 move
+
+    Work order: do these steps in order.
+    Step 1, rack r1
+      move a-1 (1.000 A) from phase B to C
+      row then: A 18.000, B 1.500, C 1.000
+    Step 2, rack r1
+      move a-3 (6.000 A) from phase A to B
+      row then: A 12.000, B 7.500, C 1.000
+    Step 3, rack r2
+      move b-2 (7.000 A) from phase A to C
+      row then: A 5.000, B 7.500, C 8.000
+
+    OK: with 3 moves, the row is within both limits.
+    """
+}
+
+test "a large row gets a single move when one would do" with scenarios {
+  racks: [Str] = [
+    "2.4C 1.3A 2.9B 1.9A 2.4A!",
+    "2.7B 1.7C 1.9B 0.8C 2.1A!",
+    "1.1B 1.4C 0.8B 0.9B 2.8B!",
+    "2.2A 2.6C 1A 1.7A 1.9B!",
+  ]
+  expect work_order_for(racks, 16, 2) == """
+    Rack r1: 1 move
+    Rack r2: no moves
+    Rack r3: no moves
+    Rack r4: no moves
+
+    Work order: do these steps in order.
+    Step 1, rack r1
+      move a-3 (2.900 A) from phase B to C
+      row then: A 12.600, B 12.100, C 11.800
+
+    OK: with 1 move, the row is within both limits.
+    """
+}
+
+test "a row that's fine gets no work order" with scenarios {
+  expect work_order_for(["3A 4A", "3B 3B", "2C 3C"], 7, 2) == """
+    Rack r1: no moves
+    Rack r2: no moves
+    Rack r3: no moves
+
+    OK: with no moves, the row is within both limits.
+    """
+}
+
+test "a row with no plan gets no work order" with scenarios {
+  expect work_order_for(["5A 5A", "1B 1C!"], 6, 2) == """
+    Rack r1: no moves
+    Rack r2: no moves
+
+    NO PLAN: no allowed wiring meets both limits. Keep the current wiring.
+    """
+}
+
 test "a work order takes the place of the racks' lists and the caution" with scenarios {
   with_row("r1,a,4,A,no\nr1,b,4,A,no\nr1,c,4,C,yes\nr2,a,4,B,no\nr2,b,4,B,no\nr2,c,4,B,no", () => {
     run = run_command("plan row.csv --rating 8 --balance-limit 0 --work-order")

@@ -4,7 +4,7 @@ import ./row { Rack, Reading }
 import ./steps { Action, Change }
 
 // `peaks` has what each rack's heaviest phase carried before the work began.
-pub type Meter { rating: F64, peaks: List<F64>, racks: List<Load>, row: Load }
+pub type Meter { rating: F64, peaks: List<F64>, racks: List<Load>, pub readonly row: Load }
 
 pub fn Meter.new(racks: [Rack], rating: Reading) -> Meter {
   loads = racks.map(rack => Load.of_rack(rack))
@@ -22,6 +22,8 @@ pub fn Meter.has_room(self, change: Change) -> Bool {
 pub fn Meter.rack_has_room(self, change: Change) -> Bool {
   @racks[change.rack].at(change.to) + load.milliamps(change.draw) <= @peaks[change.rack]
 }
+
+pub fn Meter.keeps_peak(self, rack: Size) -> Bool { @racks[rack].heaviest() <= @peaks[rack] }
 
 pub fn Meter.apply(edit self, action: Action, change: Change) {
   @add(change.rack, effect(action, change))

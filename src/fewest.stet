@@ -1,0 +1,64 @@
+// Chooses the plan for a work order, which may be any allowed wiring that meets the limits. The
+// searches propose, and an exact check decides.
+import ./last_resort
+import ./limits { Limits }
+import ./merge { Plan }
+import ./move_sets { Search }
+import ./row { Phase, Rack }
+import ./searched { Searched }
+import ./steps { Change }
+
+// Returns the best plan that's found, with the merged one as the plan to beat.
+pub fn improve(merged: Plan, searches: [Searched], breaker: Limits) -> Plan {
+  claim result == merged
+    or (result.verdict is :within_limits
+      and breaker.hold_for(result.racks)
+      and searched.all_allow(searches, result.racks))
+
+  claim if breaker.hold_for(searches.map(search => search.rack)) { result == merged }
+
+  // A row that had a plan still has one, in no more moves.
+  claim if merged.verdict is :within_limits {
+    result.verdict is :within_limits
+      and move_count(searches, result.racks) <= move_count(searches, merged.racks)
+  }
+
+  if merged.verdict is :impossible or breaker.are_met_by(searches.map(search => search.rack)) {
+    return merged
+  }
+
+  changes = best_changes(merged, searches, breaker) else return merged
+  racks = last_resort.rewire_row(searches, phases_after(searches, changes))
+  if not breaker.are_met_by(racks) { panic("the plan breaks a limit") }
+  if merged.verdict is :within_limits
+      and move_count(searches, racks) > move_count(searches, merged.racks) {
+    panic("the plan has more moves than the merged one")
+  }
+
+  Plan { verdict: :within_limits, racks }
+}
+
+fn best_changes(merged: Plan, searches: [Searched], breaker: Limits) -> List<Change>? {
+  current = searches.map(search => search.rack)
+  var search = Search(searches, breaker)
+  if merged.verdict is :within_limits { search.offer(steps.changes_between(current, merged.racks)) }
+  search.try_smallest_sets()
+  search.best_changes()
+}
+
+// A phase for each server that may move, in the row's order.
+fn phases_after(searches: [Searched], changes: [Change]) -> List<Phase> {
+  var servers = searches.map(search => search.rack.servers)
+  for change in changes { servers[change.rack][change.server].phase = change.to }
+
+  var phases = List<Phase>()
+  for at, search in searches {
+    phases.extend(servers[at].filter(server => search.may_move(server)).map(server => server.phase))
+  }
+
+  phases
+}
+
+fn move_count(searches: [Searched], racks: [Rack]) -> Int {
+  List.filled_by(searches.size, at => searches[at].rack.moves_to(racks[at].wiring())).sum()
+}
