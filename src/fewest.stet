@@ -2,14 +2,25 @@
 // searches propose, and an exact check decides.
 import ./last_resort
 import ./limits { Limits }
+import ./load { Load }
 import ./merge { Plan }
-import ./move_sets { Search }
+import ./move_sets
+import ./ranking { Ranking }
 import ./row { Phase, Rack }
 import ./searched { Searched }
 import ./steps { Change }
 
+// How much work the meters may do for a large row. It's a count and not a time, so that a row gets
+// the same plan on every run.
+const default_budget = 20_000_000
+
 // Returns the best plan that's found, with the merged one as the plan to beat.
-pub fn improve(merged: Plan, searches: [Searched], breaker: Limits) -> Plan {
+pub fn improve(
+  merged: Plan,
+  searches: [Searched],
+  breaker: Limits,
+  budget: Int = default_budget,
+) -> Plan {
   claim result == merged
     or (result.verdict is :within_limits
       and breaker.hold_for(result.racks)
@@ -27,7 +38,7 @@ pub fn improve(merged: Plan, searches: [Searched], breaker: Limits) -> Plan {
     return merged
   }
 
-  changes = best_changes(merged, searches, breaker) else return merged
+  changes = best_changes(merged, searches, breaker, budget) else return merged
   racks = last_resort.rewire_row(searches, phases_after(searches, changes))
   if not breaker.are_met_by(racks) { panic("the plan breaks a limit") }
   if merged.verdict is :within_limits
@@ -38,12 +49,17 @@ pub fn improve(merged: Plan, searches: [Searched], breaker: Limits) -> Plan {
   Plan { verdict: :within_limits, racks }
 }
 
-fn best_changes(merged: Plan, searches: [Searched], breaker: Limits) -> List<Change>? {
+fn best_changes(merged: Plan, searches: [Searched], breaker: Limits, budget: Int) -> List<Change>? {
   current = searches.map(search => search.rack)
-  var search = Search(searches, breaker)
-  if merged.verdict is :within_limits { search.offer(steps.changes_between(current, merged.racks)) }
-  search.try_smallest_sets()
-  search.best_changes()
+  var best = Ranking(current, breaker)
+  if merged.verdict is :within_limits {
+    var after = Load {}
+    for rack in merged.racks { after += Load.of_rack(rack) }
+    best.offer(steps.changes_between(current, merged.racks), after.spread())
+  }
+
+  _ = move_sets.offer_smallest(edit best, steps.worth_moving(searches), breaker, budget)
+  best.best_changes()
 }
 
 // A phase for each server that may move, in the row's order.

@@ -75,8 +75,9 @@ fn rank_of(searches: [Searched], after: [Rack], breaker: Limits) -> (Int, Int, I
   (moves_in(searches, after), waits, spread(loads_of(after)), draw)
 }
 
+// A small row needs no budget.
 fn planned(searches: [Searched], breaker: Limits) -> Plan {
-  improve(merge.merge(searches, breaker), searches, breaker)
+  improve(merge.merge(searches, breaker), searches, breaker, budget: 0)
 }
 
 test "a small row gets the best allowed wiring, and NO PLAN only if there's none" (seed: u64) {
@@ -109,4 +110,48 @@ test "a small row gets the best allowed wiring, and NO PLAN only if there's none
         .map(after => rank_of(searches, after, breaker))
         .min()
   }
+}
+
+// Every allowed row that's one move away from this one.
+fn one_move_from(searches: [Searched], racks: [Rack]) -> List<List<Rack>> {
+  var rows = List<List<Rack>>()
+  for position, rack in racks {
+    for at, server in rack.servers {
+      for to in Phase.all.filter(phase => phase != server.phase) {
+        var after = copy racks
+        after[position].servers[at].phase = to
+        if is_allowed(searches[position], after[position]) { rows.push(after) }
+      }
+    }
+  }
+
+  rows
+}
+
+// What the merge leaves when it finds nothing for a large row.
+fn no_plan(searches: [Searched]) -> Plan {
+  Plan { verdict: :gave_up, racks: searches.map(search => search.rack) }
+}
+
+test "a large row gets its best single move whenever one would do, with no budget" (seed: u64) {
+  var rng = random.new(seed)
+  searches = random_row(edit rng, 5, 6, 3000, 1)
+  merged = no_plan(searches)
+  rows = one_move_from(searches, merged.racks)
+  breaker = limits_at(rng.choice(rows) else return)
+  if fits(merged.racks, breaker) { return }
+
+  plan = improve(merged, searches, breaker, budget: 0)
+  fitting = rows.filter(after => fits(after, breaker))
+  expect plan.verdict == :within_limits and fitting.has(plan.racks)
+  expect fitting.all(other => spread(loads_of(plan.racks)) <= spread(loads_of(other)))
+}
+
+test "a large row that needs few moves avoids a wait, at the price of a wider spread" {
+  // Swapping the first rack's two servers gives a spread of 0, but one of them would have to wait.
+  racks: [Str] = ["5A 4B", "2.9A 5.8C!", "2B 2C!", "2.9A! 2.8B! 2C!"]
+  searches = racks.map(rack => idle(rack_of(rack))) + List.filled(4, idle(rack_of("20A 20B 20C")))
+  breaker = Limits { rating: 100, balance: 0.2 }
+  plan = improve(no_plan(searches), searches, breaker)
+  expect rank_of(searches, plan.racks, breaker) == (2, 0, 200, 0)
 }

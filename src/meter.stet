@@ -3,8 +3,16 @@ import ./load { Load }
 import ./row { Rack, Reading }
 import ./steps { Action, Change }
 
-// `peaks` has what each rack's heaviest phase carried before the work began.
-pub type Meter { rating: F64, peaks: List<F64>, racks: List<Load>, pub readonly row: Load }
+// `peaks` has what each rack's heaviest phase carried before the work began, and `overload` is how
+// far the racks are above those, in all. `work` counts the steps that have been applied or undone.
+pub type Meter {
+  rating: F64,
+  peaks: List<F64>,
+  racks: List<Load>,
+  pub readonly row: Load,
+  pub readonly overload: F64 = 0,
+  pub readonly work: Int = 0,
+}
 
 pub fn Meter.new(racks: [Rack], rating: Reading) -> Meter {
   loads = racks.map(rack => Load.of_rack(rack))
@@ -23,7 +31,7 @@ pub fn Meter.rack_has_room(self, change: Change) -> Bool {
   @racks[change.rack].at(change.to) + load.milliamps(change.draw) <= @peaks[change.rack]
 }
 
-pub fn Meter.keeps_peak(self, rack: Size) -> Bool { @racks[rack].heaviest() <= @peaks[rack] }
+fn Meter.over_peak(self, rack: Size) -> F64 { max(@racks[rack].heaviest() - @peaks[rack], 0) }
 
 pub fn Meter.apply(edit self, action: Action, change: Change) {
   @add(change.rack, effect(action, change))
@@ -34,8 +42,11 @@ pub fn Meter.undo(edit self, action: Action, change: Change) {
 }
 
 fn Meter.add(edit self, rack: Size, difference: Load) {
+  @overload -= @over_peak(rack)
   @racks[rack] += difference
+  @overload += @over_peak(rack)
   @row += difference
+  @work += 1
 }
 
 fn effect(action: Action, change: Change) -> Load {

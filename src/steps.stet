@@ -1,5 +1,6 @@
 // The steps of a work order.
 import ./row { Phase, Rack, Reading }
+import ./searched { Searched }
 
 // A server's change of phase. `rack` and `server` are positions, in the row and in that rack.
 pub data Change { rack: Size, server: Size, draw: Reading, from: Phase, to: Phase }
@@ -25,4 +26,25 @@ pub fn changes_between(before: [Rack], after: [Rack]) -> List<Change> {
   }
 
   changes
+}
+
+// A server that may move, and the phase that it's on before the work.
+pub data Movable { rack: Size, server: Size, draw: Reading, home: Phase }
+
+pub fn Movable.change_to(self, to: Phase) -> Change {
+  Change { rack: @rack, server: @server, draw: @draw, from: @home, to }
+}
+
+// The largest draw comes first. Moving a server that draws nothing could only waste an outage.
+pub fn worth_moving(searches: [Searched]) -> List<Movable> {
+  var servers = List<Movable>()
+  for rack, search in searches {
+    for at, server in search.rack.servers {
+      if not search.may_move(server) or server.draw == 0 { continue }
+      servers.push(Movable { rack, server: at, draw: server.draw, home: server.phase })
+    }
+  }
+
+  servers.sort_by_int(server => -server.draw.units)
+  servers
 }
