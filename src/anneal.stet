@@ -67,7 +67,7 @@ pub fn best_phases(
 }
 
 // Equal steps of progress change the result by equal ratios.
-fn between(first: F64, last: F64, progress: F64) -> F64 { first * (last / first).pow(progress) }
+pub fn between(first: F64, last: F64, progress: F64) -> F64 { first * (last / first).pow(progress) }
 
 fn Search.new(searches: [Searched], breaker: Limits) -> Search {
   var servers = List<Movable>(), rooms = List<Room>()
@@ -130,13 +130,13 @@ fn Search.keeps_peak(self, rack: Size) -> Bool {
   @trial.racks[rack].heaviest() <= @rooms[rack].peak
 }
 
-fn Search.cost(self, price: F64) -> F64 { F64(@trial.moves) + price * @excess() }
+fn Search.cost(self, price: F64) -> F64 { F64(@trial.moves) + price * excess(@trial.row, @breaker) }
 
 // How far the row is over the limits, in milliamps. Each phase and each gap counts, so that a move
 // that only helps the middle phase is still worth something.
-fn Search.excess(self) -> F64 {
-  gaps = @trial.row.gaps()
-  over(@trial.row, @breaker.rating) + over(gaps.higher_of(-gaps), @breaker.balance)
+pub fn excess(row: Load, breaker: Limits) -> F64 {
+  gaps = row.gaps()
+  over(row, breaker.rating) + over(gaps.higher_of(-gaps), breaker.balance)
 }
 
 fn over(loads: Load, limit: Reading) -> F64 {
@@ -145,7 +145,7 @@ fn over(loads: Load, limit: Reading) -> F64 {
 }
 
 fn Search.keep_trial_if_best(edit self) {
-  if @excess() > 0 { return }
+  if excess(@trial.row, @breaker) > 0 { return }
   if @best is some(best) and best.rank() <= @trial.rank() { return }
   @best = @trial
 }

@@ -9,10 +9,11 @@ import ./ranking { Ranking }
 import ./row { Phase, Rack }
 import ./searched { Searched }
 import ./steps { Change }
+import ./trim
 
 // How much work the meters may do for a large row. It's a count and not a time, so that a row gets
 // the same plan on every run.
-const default_budget = 20_000_000
+const default_budget = 80_000_000
 
 // Returns the best plan that's found, with the merged one as the plan to beat.
 pub fn improve(
@@ -58,7 +59,11 @@ fn best_changes(merged: Plan, searches: [Searched], breaker: Limits, budget: Int
     best.offer(steps.changes_between(current, merged.racks), after.spread())
   }
 
-  _ = move_sets.offer_smallest(edit best, steps.worth_moving(searches), breaker, budget)
+  servers = steps.worth_moving(searches)
+  if not move_sets.offer_smallest(edit best, servers, breaker, budget / 4) {
+    trim.improve(edit best, servers, breaker, budget - budget / 4)
+  }
+
   best.best_changes()
 }
 

@@ -155,3 +155,39 @@ test "a large row that needs few moves avoids a wait, at the price of a wider sp
   plan = improve(no_plan(searches), searches, breaker)
   expect rank_of(searches, plan.racks, breaker) == (2, 0, 200, 0)
 }
+
+// Limits that are met by making many moves at random, and the plan that makes them.
+fn wasteful_plan(edit rng: random.Rng, searches: [Searched]) -> (Plan, Limits) {
+  var racks = searches.map(search => search.rack)
+  for _ in 0..30 {
+    rows = one_move_from(searches, racks)
+    racks = rng.sample(rows, min(rows.size, 3)).min_by(after => spread(loads_of(after))) else break
+  }
+
+  (Plan { verdict: :within_limits, racks }, limits_at(racks))
+}
+
+test "however hastily a large row is improved, its plan is allowed, and no worse" (seed: u64) {
+  var rng = random.new(seed)
+  (racks, servers, most) = each((2, 10, 3000), (8, 3, 4))
+  searches = random_row(edit rng, racks, servers, most, 1)
+  (merged, breaker) = wasteful_plan(edit rng, searches)
+  plan = improve(merged, searches, breaker, budget: rng.below(5000))
+  expect plan.verdict == :within_limits and fits(plan.racks, breaker)
+  for at, search in searches { expect is_allowed(search, plan.racks[at]) }
+  expect moves_in(searches, plan.racks) <= moves_in(searches, merged.racks)
+}
+
+test "trimming a wasteful plan comes to as few moves as trying every set" {
+  var rng = random.new(u64(each(0..20)))
+  searches = random_row(edit rng, 3, 4, 30, 100)
+  (merged, breaker) = wasteful_plan(edit rng, searches)
+  current = searches.map(search => search.rack)
+  if fits(current, breaker) { return }
+
+  var best = Ranking(current, breaker)
+  best.offer(steps.changes_between(current, merged.racks), F64(spread(loads_of(merged.racks))))
+  fewest = moves_in(searches, planned(searches, breaker).racks)
+  trim.improve(edit best, steps.worth_moving(searches), breaker, 1_000_000)
+  expect best.best_changes().map(changes => changes.size) == fewest
+}

@@ -4,7 +4,8 @@ import ./row { Rack, Reading }
 import ./steps { Action, Change }
 
 // `peaks` has what each rack's heaviest phase carried before the work began, and `overload` is how
-// far the racks are above those, in all. `work` counts the steps that have been applied or undone.
+// far the racks are above those, in all. `work` counts the steps that have been tested, applied or
+// undone.
 pub type Meter {
   rating: F64,
   peaks: List<F64>,
@@ -23,7 +24,8 @@ pub fn Meter.new(racks: [Rack], rating: Reading) -> Meter {
 }
 
 // Whether it's safe to put the server on its new phase now.
-pub fn Meter.has_room(self, change: Change) -> Bool {
+pub fn Meter.has_room(edit self, change: Change) -> Bool {
+  @work += 1
   @row.at(change.to) + load.milliamps(change.draw) <= @rating and @rack_has_room(change)
 }
 

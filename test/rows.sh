@@ -1,0 +1,102 @@
+# Makes large rows and checks their reports, for large.sh and work_order.sh.
+
+# plain_row RACKS SERVERS
+plain_row() {
+  awk -v racks="$1" -v servers="$2" 'BEGIN {
+    print "rack,server,amps,phase,fixed"
+    x = 1
+    for (r = 0; r < racks; r++) for (s = 0; s < servers; s++) {
+      x = x * 16807 % 2147483647
+      phase = substr("AAABBC", int(x / 4000) % 6 + 1, 1)
+      printf "r%d,s%d,%.3f,%s,%s\n", r, s, 0.5 + x % 4000 / 1000, phase, x % 7 ? "no" : "yes"
+    }
+  }' > row.csv
+}
+
+# lopsided_row SEED: ten racks of twenty servers, which have to offset an all-fixed rack.
+lopsided_row() {
+  awk -v x="$1" 'function below(n) { x = x * 16807 % 2147483647; return int(x / 100) % n }
+  BEGIN {
+    print "rack,server,amps,phase,fixed"
+    for (r = 0; r < 10; r++) for (s = 0; s < 20; s++) {
+      draw = 0.6 + below(25) / 10
+      phase = substr("AABC", below(4) + 1, 1)
+      printf "r%d,s%d,%.1f,%s,%s\n", r, s, draw, phase, below(5) ? "no" : "yes"
+    }
+    printf "store,a,%d,A,yes\n", 20 + below(16)
+    printf "store,b,%d,B,yes\n", below(20)
+  }' > row.csv
+}
+
+# check_plan RACKS RATING BALANCE_LIMIT [may_widen [--work-order]]
+# A rack's spread may only widen in a work order, or in a row that needs the last resort.
+check_plan() {
+  "$PROGRAM" plan row.csv --rating "$2" --balance-limit "$3" --timeout 1m ${5:-} > out 2> log
+  grep -qx 'Failed searches: none' out
+
+  # A work order's steps are done first, and the tables are then checked against what they leave.
+  sed -n '/^Work order/,/^$/p' out > steps
+  sed '/^Work order/,/^$/d' out > tables
+
+  awk -F '[ ,:]+' -v racks="$1" -v rating="$2" -v limit="$3" -v may_widen="${4:-}" '
+    function refuse(why) { print why; exit 1 }
+    function max(x, y) { return x > y ? x : y }
+    function peak(of) { return max(load[of, "A"], max(load[of, "B"], load[of, "C"])) }
+    function lightest(of) { return -max(-load[of, "A"], max(-load[of, "B"], -load[of, "C"])) }
+    function spread(of) { return peak(of) - lightest(of) }
+    function add(to, on, milliamps) {
+      load[to, on] += milliamps
+      load["row", on] += milliamps
+    }
+    function amps(milliamps) { return sprintf("%.3f", milliamps / 1000) }
+    function loads(of) {
+      return amps(load[of, "A"]) " " amps(load[of, "B"]) " " amps(load[of, "C"]) " " \
+        amps(spread(of))
+    }
+    function expect_line(actual) {
+      if (actual != $3 " " $4 " " $5 " " $6) refuse(place " has " actual ", but the report says" $0)
+    }
+
+    FILENAME == "row.csv" {
+      if (FNR == 1) next
+      draw[$1, $2] = int($3 * 1000 + 0.5); phase[$1, $2] = $4; fixed[$1, $2] = $5
+      add($1, $4, draw[$1, $2])
+      places[$1]; places["row"]
+      next
+    }
+    !started++ {
+      for (of in places) { before[of] = loads(of); old_peak[of] = peak(of); old_spread[of] = spread(of) }
+    }
+    $1 == "Rack" { place = $2 }
+    $1 == "Step" { place = $4 }
+    $1 == "Row" { place = "row" }
+    $2 == "move" || $2 == "unplug" {
+      if (fixed[place, $3] != "no" || phase[place, $3] != $8) refuse("a bad move: " $0)
+      phase[place, $3] = "off"; off++
+      add(place, $8, -draw[place, $3])
+    }
+    $2 == "move" || $2 == "plug" {
+      if (phase[place, $3] != "off") refuse("a bad plug: " $0)
+      phase[place, $3] = "moved"; off--
+      add(place, $NF, draw[place, $3])
+      is_safe = load["row", $NF] <= rating * 1000 && load[place, $NF] <= old_peak[place]
+      if (FILENAME == "steps" && !is_safe) refuse("an unsafe step: " $0)
+    }
+    $2 == "row" && index(loads("row"), $5 " " $7 " " $9 " ") != 1 { refuse("wrong loads:" $0) }
+    $2 == "before" { expect_line(before[place]) }
+    $2 == "after" {
+      expect_line(loads(place))
+      if (seen[place]++) refuse(place " is listed twice")
+      is_wider = !may_widen && spread(place) > old_spread[place]
+      if (place != "row" && (peak(place) > old_peak[place] || is_wider)) {
+        refuse(place " is worse off")
+      }
+      tables++
+    }
+    END {
+      if (off) refuse("a server is left unplugged")
+      if (tables != racks + 1) refuse("the report has " tables " tables of loads")
+      if (peak("row") > rating * 1000) refuse("a phase is over the rating")
+      if (spread("row") > limit * 1000) refuse("the row is out of balance")
+    }' row.csv steps tables
+}

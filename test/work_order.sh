@@ -1,0 +1,33 @@
+#!/bin/sh
+# Gets work orders for large rows from the built program, $PROGRAM, and follows them step by step.
+set -eu
+. "$(dirname "$0")/rows.sh"
+
+# check_work_order RACKS RATING BALANCE_LIMIT MOST_MOVES
+check_work_order() {
+  check_plan "$1" "$2" "$3" may_widen --work-order
+  moves=$(grep -c -e '^  move' -e '^  plug' steps)
+  [ "$moves" -le "$4" ] || { echo "$moves moves, where $4 would do"; exit 1; }
+}
+
+# Twelve racks of thirty get the fewest moves, as worked out apart, and the same on every run.
+plain_row 12 30
+check_work_order 12 320 0.5 33
+mv out first
+check_work_order 12 320 0.5 33
+cmp first out
+
+lopsided_row 21
+check_work_order 11 200 13 17
+
+# This gets 2,858 moves without the option, and can't be done in fewer than 865.
+plain_row 2000 4
+check_work_order 2000 7000 1 950
+
+# Only a swap in every rack will do, and none has room for it.
+{
+  echo rack,server,amps,phase,fixed
+  seq 500 | sed 's/.*/r&,a,3,A,no\nr&,b,2,B,no\nr&,c,3,C,yes/'
+  echo store,array,500,A,yes
+} > row.csv
+check_work_order 501 1500 0 1000
