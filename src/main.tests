@@ -352,6 +352,19 @@ test "a work order takes the place of the racks' lists and the caution" with sce
   })
 }
 
+test "a work order leaves a failed rack alone, though one move there would do" with scenarios {
+  with_row("r1,a,4,A,no\nr1,b,4,B,yes\nr2,a,2,A,no\nr2,b,2,A,no", () => {
+    command = "plan row.csv --rating 4 --balance-limit 0 --work-order"
+    expect moves_in(run_command(command)) == ["  move a (4.000 A) from phase A to C"]
+
+    Exec.register_once("/proc/self/exe", Script { code: 101 })
+    run = run_command(command)
+    expect run.exit_code == 0 and moves_in(run).size == 2
+    expect run.stdout.starts_with("Rack r1: no moves, as its search failed\n")
+    expect run.stdout.contains("  r1 crashed (exit code 101)\n\nWork order: ")
+  })
+}
+
 test "a rack whose search fails stays as it is, and the rest are planned" with scenarios {
   (script, failure) = each(
     (Script { steps: [:sleep(3s)] }, "timed out"),
