@@ -46,3 +46,4 @@ None.
 **The work order**
 - A phase that starts over the rating may stay over it for some steps. Nothing is put on it until there's room, not even a server that draws nothing.
 - Several servers may be waiting at the same time.
+- In a plan of more than 12 moves, the servers that wait are the fewest that were found, and there may be a way with fewer.

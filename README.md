@@ -13,6 +13,7 @@ Build it with `stet release -o out/rebalance`, and then:
 | `--balance-limit AMPS` | The most that the row's heaviest and lightest phases may differ by. The report calls that difference the *spread* |
 | `--timeout DURATION` | The time limit for each rack's search (default: `10s`) |
 | `--jobs N` | How many searches run at once (default: one for each CPU) |
+| `--work-order` | Take the fewest moves, and list them as steps that are safe to do in order. See [A work order](#a-work-order) |
 
 The file is CSV, with a line for each server. `phase` is A, B or C, and `fixed` is yes or no.
 
@@ -37,7 +38,7 @@ The report has each rack's moves and loads, and then the row's loads, the search
 
     OK: with 3 moves, the row is within both limits.
 
-The limits hold once all the moves are made. The list isn't put in an order that keeps to them along the way. So if some of the moves, made before the rest, could push a phase over the rating, a CAUTION above the verdict says so. It's then safe to take every listed server off its old phase first, and only then put them on their new ones.
+The limits hold once all the moves are made. Without `--work-order`, the list isn't put in an order that keeps to them along the way. So if some of the moves, made before the rest, could push a phase over the rating, a CAUTION above the verdict says so. It's then safe to take every listed server off its old phase first, and only then put them on their new ones.
 
 It exits with 0 if the plan meets both limits, even if some searches failed, with 1 if there's no plan, with 2 for a wrong file or option, and with 3 if the report couldn't be written.
 
@@ -53,30 +54,56 @@ The first of these lines is printed only when it's certain. Only a larger row ca
     NO PLAN: no allowed wiring meets both limits. Keep the current wiring.
     NO PLAN: there are too many wirings to try them all, and none that was tried meets both limits. Keep the current wiring.
 
+## A work order
+With `--work-order`, the report has one list, for an electrician to follow from the top. It takes the CAUTION's place, and a rack's section has only its count of moves and its loads. Each step gives the row's loads, to check against a meter. With no moves, or NO PLAN, there's no work order.
+
+    Work order: do these steps in order.
+    Step 1, rack r1
+      move a-2 (5.000 A) from phase B to C
+      row then: A 8.000, B 4.500, C 5.000
+    Step 2, rack r1
+      unplug a-3 (3.500 A) from phase B, and leave it off
+      row then: A 8.000, B 1.000, C 5.000
+    Step 3, rack r2
+      move b-1 (4.500 A) from phase A to B
+      row then: A 3.500, B 5.500, C 5.000
+    Step 4, rack r1
+      plug a-3 (3.500 A) into phase A
+      row then: A 7.000, B 5.500, C 5.000
+
+Every step is *safe*: the phase that it puts a server on then carries at most the rating in the row, and in that rack at most what the rack's heaviest phase carried before the work began. The balance limit applies only to the finished wiring. Where there's no room for a move, as in a swap, the server *waits*: one step unplugs it, and a later one plugs it in. That counts as one move.
+
+The searches still run, and a failed rack stays as it is. But the plan may be any allowed wiring that meets both limits, even if the racks' own plans fit. It has the fewest moves, then the fewest servers that wait, then the smallest row spread, and then the least draw waiting. That's exact for **up to 12 servers that may move**. A larger row gets the best found in a fixed amount of work, which adds two or three seconds, and a single move whenever one would do. A row of thousands of servers may get many moves to spare. A row that gets a plan without the option always gets one with it, in no more moves.
+
+The steps go rack by rack if that's safe. Otherwise they're reordered, with a waiting server unplugged late and plugged in early. The same input gives the same work order, unless a search fails.
+
 ## What's proved, checked and tested
 **Proved** of any report that `plan` prints, whatever the file holds and whatever the searches print:
 - It's about the file that was named, and the limits that were given.
 - No CSV record of the file is skipped. Each gives one server, and the racks have just those servers. Each rack is there once.
 - No two racks are printed alike, and nor are two servers of a rack. An ordinary name is printed as it is.
-- Making the listed moves, by the printed names, gives the merged plan. Each move has its server's draw and the phase that it's on now, and no server is listed twice. Moves of different servers, or between different phases, never print as the same line.
+- Without `--work-order`, making the listed moves, by the printed names, gives the merged plan. Each move has its server's draw and the phase that it's on now, and no server is listed twice. Moves of different servers, or between different phases, never print as the same line.
 - Every server ends in its own rack, with its own draw and on exactly one phase. A fixed server doesn't move.
 - The loads and spreads that go into the tables are those before and after the moves, for each rack and for the row.
-- If the moves, in any order, could push a phase over the rating and above its present load, the report has a CAUTION.
-- Short of the last resort, a rack gets one of its own search's plans whole, or no moves, and its heaviest phase carries no more than its heaviest does now.
+- Without `--work-order`, if the moves, in any order, could push a phase over the rating and above its present load, the report has a CAUTION.
+- Without `--work-order`, and short of the last resort, a rack gets one of its own search's plans whole, or no moves, and its heaviest phase carries no more than its heaviest does now.
 - A rack gets no moves unless its search exited cleanly, with plans that give each server one phase and move no fixed one. Such plans are never refused as malformed.
 - A row that already meets both limits gets an OK, and no move is listed.
 - If the verdict is NO PLAN, no move is listed, and the current wiring really does break a limit.
 - It says that no allowed wiring meets both limits only when none does. With up to 12 servers that may move, it never says that there are too many wirings, so there's a plan whenever one is possible.
 - It exits with 0 just when it has printed an OK, and with 1 just when it has printed a NO PLAN.
 
-**Checked on every run:** before a plan is called OK, the row's loads are added up again, exactly, and compared with the rating and the balance limit. It's proved that this check is right and can't be skipped, and that it's made on the row that the listed moves give. A wiring from the last resort is checked in the same way for a rack whose heaviest phase would carry more than its heaviest does now. If a plan ever failed either check, the program would stop with no report.
+**Checked on every run:** before a plan is called OK, the row's loads are added up again, exactly, and compared with the rating and the balance limit. It's proved that this check is right and can't be skipped, and that it's made on the row that the listed moves give. A wiring from the last resort is checked in the same way for a rack whose heaviest phase would carry more than its heaviest does now. A work order's wiring gets both checks, and its moves are counted against those of the plan without the option.
+
+A work order's steps are then rehearsed in order, in exact arithmetic. Each has to name a server that changes phase, find it on its old phase or else unplugged, and be safe, and the last has to leave every server plugged in as the tables say. The loads after each step come from that rehearsal. It's proved that the rehearsal accepts only such steps, that its loads are right, and that it can't be skipped. If a plan ever failed any of these checks, the program would stop with no report.
 
 **Only tested,** since the proofs stop here:
 - Reading the options, splitting the file into records and cells, and reading a record's names, draw, phase and fixed mark. Generated files check that a valid file is accepted, that each server is just as its line says, that stray quotes can't hide a line, and that names which differ only invisibly are refused.
 - Running and timing the processes, sending each its rack, telling whose output and exit status is whose, and the log. Scripts time out and kill real searches.
 - That the racks' own plans are used when some choice of them fits, and that it's the best choice. That the last resort gives a small row the fewest moves, and then the smallest spread. The searches, the merge and the last resort are compared with brute force on small inputs.
 - That the last resort finds a plan for a larger row. A script checks that it finds the fewest moves for three rows of 200 servers, and a plan for one of 8,000.
+- That a work order has the best plan, the rack-by-rack order when that's safe, and short waits. Small rows are compared with brute force over every wiring and every order of steps, and larger ones over every single move. A script checks that rows of 200 and 360 servers get the fewest moves, and that one of 8,000 comes within a tenth of that.
 - That a search leaves no rack worse off. A row of just one small rack gets a plan if any wiring meets the limits and leaves it no worse off.
-- Laying out the tables, the words after a rack's name, the list of failed searches, and the lines of a CAUTION. On generated rows, a separate reader carries out the printed report, and checks its moves, loads, counts, timeouts, caution and verdict. A script checks the moves and loads for rows of up to 2,000 racks.
+- Laying out the tables, the words after a rack's name, the list of failed searches, and the lines of a CAUTION or a work order. On generated rows, a separate reader carries out the printed report, and checks its moves, loads, counts, timeouts, caution or steps, and verdict. Scripts check the moves, steps and loads for rows of up to 2,000 racks.
 
 The proofs are about runs that get as far as a report. They don't rule out a crash or a hang.
