@@ -1,7 +1,7 @@
 // Reads a printed report and carries it out, as an electrician would. It shares no code with the
 // report, and expects every line to be true of the row in front of it.
 import random
-import ./jobs { Job, Plugs }
+import ./jobs { Job, Plugs, loads_of }
 import ./row { Amps, Phase, Rack, Reading, Server }
 import ./samples { peak, spread, totals }
 
@@ -60,15 +60,6 @@ fn most_partway(before: [Rack], after: [Rack], phase: Phase) -> Int {
   }
 
   most
-}
-
-fn loads_of(racks: [Rack]) -> [Int; 3] {
-  var loads = [0; 3]
-  for rack in racks {
-    for at, load in totals(rack, rack.wiring()) { loads[at] += load }
-  }
-
-  loads
 }
 
 fn loads_text(racks: [Rack]) -> Text {

@@ -1,6 +1,5 @@
 // Rewiring jobs for the tests, and a slow model of the ticket's safe steps. It adds up every load
 // afresh, and shares no code with the program.
-import arrays
 import random
 import ./row { Amps, Phase, Rack, Reading, Server }
 import ./samples { peak, rack_of, totals, wiring_of }
@@ -47,7 +46,12 @@ pub fn random_job(edit rng: random.Rng, racks: Int, servers: Int) -> Job {
 }
 
 pub fn loads_of(racks: [Rack]) -> [Int; 3] {
-  arrays.map([0, 1, 2], phase => racks.sum(rack => totals(rack, rack.wiring())[phase]))
+  var loads = [0; 3]
+  for rack in racks {
+    for at, load in totals(rack, rack.wiring()) { loads[at] += load }
+  }
+
+  loads
 }
 
 // Each server's phase, by its rack's position and its own. It's none while the server is unplugged.
