@@ -1,7 +1,7 @@
 # Notes
 
 ## Open questions about the spec
-None.
+- **Should a row that starts over the rating get a back-out?** The ticket for `--back-out` expects the old spread to come back, but says nothing of an old overload. Undoing the work on such a row has to put a server on a phase that then carries more than the rating, and a back-out is a work order, so that would break rule 12. For now the rule is kept: such a row gets its plan and its work order, and a line that says why there's no back-out. If you want those steps anyway, say under a warning, rule 12 needs an exception.
 
 ## Rules that must always hold
 1. A plan never puts more on a phase of the row's breaker than its rating.
@@ -15,10 +15,12 @@ None.
 9. I'm told that no allowed wiring meets the limits only when none does.
 10. No plan loads a rack's heaviest phase more than it's loaded now.
 11. A row that already meets both limits gets no moves.
-12. Every step of a work order is safe, when the steps are done in order.
+12. Every step of a work order is safe, when the steps are done in order. A back-out is a work order too.
 13. Doing a work order's steps gives the loads that it prints, and leaves every server plugged in.
 14. A work order touches only the servers that change phase, and moves none twice.
 15. A row that gets a plan without `--work-order` gets one with it, in no more moves.
+16. From wherever the work stopped, following a back-out gives the loads printed, and leaves every server plugged in.
+17. `--back-out` changes neither the plan nor its work order.
 
 ## Other rules
 **The file**
@@ -47,3 +49,6 @@ None.
 - A phase that starts over the rating may stay over it for some steps. Nothing is put on it until there's room, not even a server that draws nothing.
 - Several servers may be waiting at the same time.
 - In a plan of more than 12 moves, the servers that wait are the fewest that were found, and there may be a way with fewer.
+
+**The back-out**
+- It's printed whole or not at all. A row that starts over the rating gets none of it, even if its first few steps could be undone safely.
