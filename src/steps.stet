@@ -14,6 +14,17 @@ pub table Action | takes_off: Bool | puts_on: Bool {
 
 pub data Step { action: Action, change: Change }
 
+// The step that takes this one back.
+pub fn Step.reversed(self) -> Step {
+  action: Action = match @action {
+    :move => :move
+    :unplug => :plug
+    :plug => :unplug
+  }
+
+  Step { action, change: Change { ..@change, from: @change.to, to: @change.from } }
+}
+
 // The changes that turn the one row into the other, rack by rack.
 pub fn changes_between(before: [Rack], after: [Rack]) -> List<Change> {
   var changes = List<Change>()

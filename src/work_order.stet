@@ -1,5 +1,7 @@
 // The work order as the electrician reads it. Other modules propose the steps, and this one does
 // them in exact arithmetic before any is printed.
+part back_out
+
 import ./meter { Meter }
 import ./moves { Move }
 import ./row { Amps, Phase, Rack, Reading }
@@ -110,11 +112,7 @@ fn rehearse(steps: [Step], before: [Rack], after: [Rack], rating: Reading) -> Li
   claim if result is some(entries) { leads(entries, before, after, rating) }
 
   var entries = List<Entry>(), cords = cords_of(before)
-  var totals = Totals {
-    a: row.draw_on(before, :a),
-    b: row.draw_on(before, :b),
-    c: row.draw_on(before, :c),
-  }
+  var totals = totals_of(before)
 
   for at, step in steps {
     invariant entries.map(entry => entry.step) == steps[..at]
@@ -173,6 +171,10 @@ fn draw_on(cords: [Cord], phase: Phase) -> Amps {
   cords.sum(cord => if cord.phase == phase { cord.draw } else { Amps(0) })
 }
 
+fn totals_of(racks: [Rack]) -> Totals {
+  Totals { a: row.draw_on(racks, :a), b: row.draw_on(racks, :b), c: row.draw_on(racks, :c) }
+}
+
 fn Totals.on(self, phase: Phase) -> Amps {
   match phase {
     :a => @a
@@ -192,12 +194,12 @@ fn Totals.add(edit self, phase: Phase, amps: Amps) {
 pub fn text(entries: [Entry]) -> Text {
   if entries.is_empty() { return "" }
   var lines = "Work order: do these steps in order.\n"
-  for at, entry in entries {
-    lines.add("Step {at + 1}, rack {entry.rack}\n{entry.instruction()}")
-    lines.add("  row then: A {entry.then.a}, B {entry.then.b}, C {entry.then.c}\n")
-  }
-
+  for at, entry in entries { lines.add(entry.text("Step {at + 1}")) }
   lines + "\n"
+}
+
+fn Entry.text(self, title: Str) -> Text {
+  "{title}, rack {@rack}\n{@instruction()}  row then: A {@then.a}, B {@then.b}, C {@then.c}\n"
 }
 
 fn Entry.instruction(self) -> Text {
