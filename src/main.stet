@@ -1,5 +1,5 @@
 // rebalance plan FILE --rating AMPS --balance-limit AMPS [--timeout DURATION] [--jobs N]
-//   [--work-order]
+//   [--work-order [--back-out]]
 //
 // `plan` starts a copy of this program as `rebalance search` for each rack.
 import cli
@@ -28,7 +28,8 @@ data Options {
   timeout: Timeout = 10s,  // the time limit for each rack's search
   jobs: runner.Jobs?,      // how many searches to run at once (default: one for each CPU)
   work_order: Bool,        // take the fewest moves, and list them as steps that are safe in order
-}
+  back_out: Bool,          // with --work-order, also list the steps that would undo the work
+} where work_order or not back_out, "--back-out needs --work-order"
 
 type Timeout = Duration where it > 0s, "has to be more than 0s"
 
@@ -61,11 +62,12 @@ fn plan_row(file: cli.File, options: Options) -> u8 {
       and last inventory.parse(parsed) returned racks
       and parsed == text
       and last runner.search_all(_, _) returned searches
-      and last Report.new(_, plan, _, _) returned _
+      and last Report.new(_, plan, _, _, _) returned _
       and last Report.text(printed) returned laid_out
       and output == laid_out.bytes
       and printed.limits == Limits { rating: options.rating, balance: options.balance_limit }
-      and (printed.guidance is :work_order(_)) == options.work_order
+      and (printed.guidance is :work_order(_, _)) == options.work_order
+      and (printed.guidance is :work_order(_, some(_))) == options.back_out
       and is_true_of(printed, racks, searches, plan.racks)
       and if not options.work_order and last_resort.find never called {
         every at, search in searches { merge.is_on_offer(search, plan.racks[at]) }
@@ -94,7 +96,9 @@ fn plan_row(file: cli.File, options: Options) -> u8 {
 
   var plan = merge.merge(searches, breaker)
   if options.work_order { plan = fewest.improve(plan, searches, breaker) }
-  io.write_stdout(Report(searches, plan, breaker, options.work_order).text()) catch e {
+  io.write_stdout(
+    Report(searches, plan, breaker, options.work_order, options.back_out).text()
+  ) catch e {
     return io.report(3, "rebalance: the report is incomplete: {e}")
   }
 

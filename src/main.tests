@@ -179,15 +179,22 @@ test "moves that would overload the breaker partway come with a caution" with sc
   })
 }
 
-// The report's headings, and all that follows the failed searches. The electrician checks the rest.
-fn work_order_for(racks: [Str], rating: Reading, balance: Reading) -> Text {
-  var wired = List<Rack>(), outline = ""
+// Racks r1, r2 and so on, with servers named a-1, a-2 and so on in the first, and b-1 in the next.
+fn lettered(racks: [Str]) -> List<Rack> {
+  var wired = List<Rack>()
   for at, servers in racks {
     var rack = rack_of(servers, "r{at + 1}")
     for number, edit server in rack.servers { server.name = "{Char("abcd"[at])}-{number + 1}" }
     wired.push(rack)
   }
 
+  wired
+}
+
+// The report's headings, and all that follows the failed searches. The electrician checks the rest.
+fn work_order_for(racks: [Str], rating: Reading, balance: Reading) -> Text {
+  wired = lettered(racks)
+  var outline = ""
   with_row(lines_for(wired), () => {
     run = run_command("plan row.csv --rating {rating} --balance-limit {balance} --work-order")
     outcome =
@@ -365,6 +372,95 @@ test "a work order leaves a failed rack alone, though one move there would do" w
   })
 }
 
+// What --back-out adds above the verdict. All else has to be just as it is without the option.
+fn back_out_for(racks: [Str], rating: Reading, balance: Reading) -> Text {
+  var added = ""
+  with_row(lines_for(lettered(racks)), () => {
+    command = "plan row.csv --rating {rating} --balance-limit {balance} --work-order"
+    (plain, run) = (run_command(command), run_command("{command} --back-out"))
+    verdict = (plain.stdout.lines().last() else panic("there's a verdict")) + "\n"
+    above = plain.stdout.trim_suffix(verdict)
+    expect run.exit_code == plain.exit_code
+    expect run.stdout.starts_with(above) and run.stdout.ends_with(verdict)
+    added = run.stdout[above.size..run.stdout.size - verdict.size]
+  })
+
+  added
+}
+
+test "a back-out moves a server back to its old phase" with scenarios {
+  expect back_out_for(["5.5A 4B 5.5A!"], 12, 3) == """
+    Back-out: to undo the work, start at the last step that you did.
+    Undo step 1, rack r1
+      move a-1 (5.500 A) from phase C to A
+      row then: A 11.000, B 4.000, C 0.000
+
+
+    """
+}
+
+test "a back-out goes last first, and keeps the steps' numbers" with scenarios {
+  expect back_out_for(["5.5B 2B!", "3A 2.5A!"], 16, 3) == """
+    Back-out: to undo the work, start at the last step that you did.
+    Undo step 2, rack r2
+      move b-1 (3.000 A) from phase B to A
+      row then: A 5.500, B 2.000, C 5.500
+    Undo step 1, rack r1
+      move a-1 (5.500 A) from phase C to B
+      row then: A 5.500, B 7.500, C 0.000
+
+
+    """
+}
+
+test "a back-out unplugs what was plugged, and plugs what was unplugged" with scenarios {
+  expect back_out_for(["5B 4.5A 3.5C 2B!"], 8, 2) == """
+    Back-out: to undo the work, start at the last step that you did.
+    Undo step 3, rack r1
+      unplug a-3 (3.500 A) from phase B, and leave it off
+      row then: A 4.500, B 2.000, C 5.000
+    Undo step 2, rack r1
+      move a-1 (5.000 A) from phase C to B
+      row then: A 4.500, B 7.000, C 0.000
+    Undo step 1, rack r1
+      plug a-3 (3.500 A) into phase C
+      row then: A 4.500, B 7.000, C 3.500
+
+
+    """
+}
+
+test "a back-out goes back through the racks while a server waits" with scenarios {
+  expect back_out_for(["1C 4B 4.5B", "6A 1C 1A!"], 9, 1) == """
+    Back-out: to undo the work, start at the last step that you did.
+    Undo step 4, rack r1
+      unplug a-3 (4.500 A) from phase A, and leave it off
+      row then: A 1.000, B 6.000, C 6.000
+    Undo step 3, rack r2
+      move b-1 (6.000 A) from phase B to A
+      row then: A 7.000, B 0.000, C 6.000
+    Undo step 2, rack r1
+      plug a-3 (4.500 A) into phase B
+      row then: A 7.000, B 4.500, C 6.000
+    Undo step 1, rack r1
+      move a-2 (4.000 A) from phase C to B
+      row then: A 7.000, B 8.500, C 2.000
+
+
+    """
+}
+
+test "a row that's fine, or has no plan, gets no back-out" with scenarios {
+  expect back_out_for(["5.5A 4B 5.5A!"], 12, 11) == ""
+  expect back_out_for(["5.5A 4B 5.5A!"], each(12, 10), 1) == ""
+}
+
+test "a row that starts over the rating is told why it has no back-out" with scenarios {
+  expect back_out_for(["5.5A 4B 5.5A!"], 11, 3).starts_with("Back-out: ")
+  expect back_out_for(["5.5A 4B 5.5A!"], 10.999, 3)
+    == "No back-out: undoing the work would put the breaker back over its rating.\n\n"
+}
+
 test "a rack whose search fails stays as it is, and the rest are planned" with scenarios {
   (script, failure) = each(
     (Script { steps: [:sleep(3s)] }, "timed out"),
@@ -446,6 +542,7 @@ test "a wrong option is refused by name" with scenarios {
     ("--rating 1 --balance-limit 0.0001", "--balance-limit"),
     ("--rating 1 --balance-limit 1 --timeout 0s", "--timeout"),
     ("--rating 1 --balance-limit 1 --jobs 0", "--jobs"),
+    ("--rating 1 --balance-limit 1 --back-out", "--back-out needs --work-order"),
   )
 
   with_row(like_racks, () => {

@@ -4,9 +4,9 @@ import ./limits { Limits }
 import ./merge { Plan, Verdict }
 import ./moves { Move }
 import ./partway { Overload }
-import ./row { Amps, Rack }
+import ./row { Amps, Rack, Reading }
 import ./searched { Outcome, Searched }
-import ./work_order { Entry }
+import ./work_order { BackOut, Entry }
 
 // All that the report says, before it's laid out.
 pub data Report {
@@ -20,7 +20,7 @@ pub data Report {
 }
 
 // How to get through the work safely. A work order is then the only list of moves that's printed.
-pub type Guidance = caution(List<Overload>) | work_order(List<Entry>)
+pub type Guidance = caution(List<Overload>) | work_order(List<Entry>, BackOut?)
 
 // `rack` is the name as it's printed.
 pub data Section { rack: Text, summary: Text, moves: List<Move>, before: Loads, after: Loads }
@@ -54,7 +54,7 @@ pub spec fn Report.describes(self, before: [Rack], after: [Rack]) -> Bool {
     and @after.are_of(after)
     and match @guidance {
       :caution(overloads) => partway.are_all_listed(overloads, before, after, @limits.rating)
-      :work_order(entries) => work_order.leads(entries, before, after, @limits.rating)
+      :work_order(entries, _) => work_order.leads(entries, before, after, @limits.rating)
     }
 }
 
@@ -63,9 +63,11 @@ pub fn Report.new(
   plan: Plan,
   breaker: Limits,
   has_work_order: Bool = false,
+  has_back_out: Bool = false,
 ) -> Report {
   claim result.verdict == plan.verdict and result.limits == breaker
-  claim (result.guidance is :work_order(_)) == has_work_order
+  claim (result.guidance is :work_order(_, _)) == has_work_order
+  claim (result.guidance is :work_order(_, some(_))) == (has_work_order and has_back_out)
   claim if row.has_distinct_names(searches.map(search => search.rack))
       and plan.racks.size == searches.size
       and every at, search in searches { row.keeps_servers(search.rack, plan.racks[at]) } {
@@ -82,12 +84,18 @@ pub fn Report.new(
     after: loads_of(plan.racks),
     failures: failure_list(searches),
     guidance: if has_work_order {
-      :work_order(work_order.between(current, plan.racks, breaker.rating))
+      work_order_for(current, plan.racks, breaker.rating, has_back_out)
     } else {
       :caution(partway.overloads(current, plan.racks, breaker.rating))
     },
     verdict: plan.verdict,
   }
+}
+
+fn work_order_for(before: [Rack], after: [Rack], rating: Reading, has_back_out: Bool) -> Guidance {
+  entries = work_order.between(before, after, rating)
+  back_out = if has_back_out { some(work_order.back_out(entries, before, rating)) } else { none }
+  :work_order(entries, back_out)
 }
 
 fn section_for(search: Searched, after: Rack, has_work_order: Bool) -> Section {
@@ -197,12 +205,15 @@ fn failure_of(outcome: Outcome) -> Text? {
 fn Guidance.text(self) -> Text {
   claim match self {
     :caution(overloads) => result == caution(overloads)
-    :work_order(entries) => result == work_order.text(entries)
+    :work_order(entries, none) => result == work_order.text(entries)
+    :work_order(entries, some(back_out)) =>
+      result.bytes == work_order.text(entries).bytes + back_out.text().bytes
   }
 
   match self {
     :caution(overloads) => caution(overloads)
-    :work_order(entries) => work_order.text(entries)
+    :work_order(entries, none) => work_order.text(entries)
+    :work_order(entries, some(back_out)) => work_order.text(entries) + back_out.text()
   }
 }
 
