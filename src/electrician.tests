@@ -93,11 +93,12 @@ fn make_move(edit rack: Rack, line: Str) {
   server.phase = to
 }
 
-// Does the step in a line such as "plug web (1.000 A) into phase A", which has to be safe.
-fn do_step(job: Job, edit plugs: Plugs, rack: Int, line: Str) {
+// Does the step in a line such as "plug web (1.000 A) into phase A", which has to be safe. It
+// takes the server away from its phase in `start`.
+fn do_step(job: Job, start: [Rack], edit plugs: Plugs, rack: Int, line: Str) {
   (verb, some(rest)) = line.cut(' ') else panic("a step has a server")
   (name, some(details)) = rest.cut_last('(') else panic("a step has a draw")
-  servers = job.before[rack].servers
+  servers = start[rack].servers
   at = servers.find_where(each => "{label(each.name)} " == name) else panic("it's there")
   (draw, from) = (amps_text(servers[at].draw.units), servers[at].phase)
   to = if verb == "unplug" { none } else { some(samples.wiring_of(details.last_bytes(1))[0]) }
@@ -112,24 +113,56 @@ fn do_step(job: Job, edit plugs: Plugs, rack: Int, line: Str) {
   expect job.put(edit plugs, rack, at, to)
 }
 
+// Does the next step and checks its loads, if it has this title.
+fn Page.follow_step(edit self, title: Str, job: Job, start: [Rack], edit plugs: Plugs) -> Bool {
+  name = @next_after("{title}, rack ") else return false
+  rack = start.find_where(each => label(each.name) == name) else panic("it's there")
+  do_step(job, start, edit plugs, rack, @next_after("  ") else panic("a step says what to do"))
+  loads = Phase.all.map(phase => "{phase.label} {amps_text(job.row_load(plugs, phase))}")
+  expect @next_after("  row then: ") == loads.join(", ")
+  true
+}
+
 // Follows the work order from the top, if there is one, and returns the row that it leaves.
-fn Page.follow_work_order(edit self, before: [Rack], rating: Int) -> List<Rack> {
+fn Page.follow_work_order(
+  edit self,
+  before: [Rack],
+  rating: Int,
+  has_back_out: Bool,
+) -> List<Rack> {
   if @next_after("Work order: do these steps in order.") is none { return copy before }
   job = Job { before, after: [], rating: Reading(Amps.units(rating)) }
-  var plugs = jobs.plugs_of(before), number = 1
-  while @next_after("Step {number}, rack ") is some(name) {
-    rack = before.find_where(each => label(each.name) == name) else panic("it's there")
-    do_step(job, edit plugs, rack, @next_after("  ") else panic("a step says what to do"))
-    loads = Phase.all.map(phase => "{phase.label} {amps_text(job.row_load(plugs, phase))}")
-    expect @next_after("  row then: ") == loads.join(", ")
-    number += 1
-  }
+  var plugs = jobs.plugs_of(before), stops = List<Plugs>()
+  while @follow_step("Step {stops.size + 1}", job, before, edit plugs) { stops.push(plugs) }
 
-  expect number > 1
+  expect not stops.is_empty()
   @expect_words("")
-  List.filled_by(before.size, at => {
+  after = List.filled_by(before.size, at => {
     before[at].rewired(plugs[at].map(phase => phase else panic("a server was left off")))
   })
+
+  if has_back_out { @follow_back_out(Job { ..job, after }, stops) }
+  after
+}
+
+// Backs out from each place where the work could stop. `stops` has the row after each step.
+fn Page.follow_back_out(edit self, job: Job, stops: [Plugs]) {
+  if peak(loads_of(job.before)) > job.rating.units {
+    expect @next_after("No back-out: ") is not none
+  } else {
+    @expect_words("Back-out: to undo the work, start at the last step that you did.")
+    for at, stop in reverse stops {
+      var rest = copy self, plugs = copy stop
+      for number in reverse 1..=at + 1 {
+        expect rest.follow_step("Undo step {number}", job, job.after, edit plugs)
+      }
+
+      expect plugs == jobs.plugs_of(job.before)
+      @at += 3
+    }
+  }
+
+  @expect_words("")
 }
 
 // `rating` and `balance` are in milliamps.
@@ -139,6 +172,7 @@ pub fn carry_out(
   rating: Int,
   balance: Int,
   has_work_order: Bool = false,
+  has_back_out: Bool = false,
 ) -> Outcome {
   var page = Page { lines: report.lines().map(line => copy line) }, racks = copy before, moves = 0
 
@@ -150,7 +184,9 @@ pub fn carry_out(
   }
 
   order_start = order.at
-  if has_work_order { racks = order.follow_work_order(before, rating) }
+  if has_work_order {
+    racks = order.follow_work_order(before, rating, has_back_out)
+  }
 
   for position, edit rack in racks {
     found = before[position]

@@ -372,16 +372,28 @@ test "a work order leaves a failed rack alone, though one move there would do" w
   })
 }
 
-// What --back-out adds above the verdict. All else has to be just as it is without the option.
 fn back_out_for(racks: [Str], rating: Reading, balance: Reading) -> Text {
+  added_by_back_out(lettered(racks), rating, balance)
+}
+
+// What --back-out adds above the verdict. All else has to be just as it is without the option.
+fn added_by_back_out(racks: [Rack], rating: Reading, balance: Reading) -> Text {
   var added = ""
-  with_row(lines_for(lettered(racks)), () => {
+  with_row(lines_for(racks), () => {
     command = "plan row.csv --rating {rating} --balance-limit {balance} --work-order"
     (plain, run) = (run_command(command), run_command("{command} --back-out"))
     verdict = (plain.stdout.lines().last() else panic("there's a verdict")) + "\n"
     above = plain.stdout.trim_suffix(verdict)
     expect run.exit_code == plain.exit_code
     expect run.stdout.starts_with(above) and run.stdout.ends_with(verdict)
+    _ = electrician.carry_out(
+      run.stdout,
+      racks,
+      rating.units,
+      balance.units,
+      has_work_order: true,
+      has_back_out: true,
+    )
     added = run.stdout[above.size..run.stdout.size - verdict.size]
   })
 
@@ -459,6 +471,13 @@ test "a row that starts over the rating is told why it has no back-out" with sce
   expect back_out_for(["5.5A 4B 5.5A!"], 11, 3).starts_with("Back-out: ")
   expect back_out_for(["5.5A 4B 5.5A!"], 10.999, 3)
     == "No back-out: undoing the work would put the breaker back over its rating.\n\n"
+}
+
+test "for any file, --back-out changes nothing else" (seed: u64) with scenarios {
+  var rng = random.new(seed)
+  racks = electrician.awkward_row(edit rng)
+  (rating, balance) = electrician.limits_for(edit rng, racks)
+  _ = added_by_back_out(racks, Reading(Amps.units(rating)), Reading(Amps.units(balance)))
 }
 
 test "a rack whose search fails stays as it is, and the rest are planned" with scenarios {

@@ -92,8 +92,8 @@ test "carrying out the printed moves gives the plan and the printed loads" (seed
   (rating, balance) = electrician.limits_for(edit rng, racks)
   limits = Limits { rating: Reading(Amps.units(rating)), balance: Reading(Amps.units(balance)) }
   plan = merge.merge(searches, limits)
-  has_work_order = each(false, true)
-  report = Report(searches, plan, limits, has_work_order).text()
-  expect electrician.carry_out(report, racks, rating, balance, has_work_order)
+  (has_work_order, has_back_out) = each((false, false), (true, false), (true, true))
+  report = Report(searches, plan, limits, has_work_order, has_back_out).text()
+  expect electrician.carry_out(report, racks, rating, balance, has_work_order, has_back_out)
     == electrician.Outcome { racks: plan.racks, failed, is_ok: plan.verdict is :within_limits }
 }

@@ -1,4 +1,4 @@
-# Makes large rows and checks their reports, for large.sh and work_order.sh.
+# Makes large rows and checks their reports, for the other scripts.
 
 # plain_row RACKS SERVERS
 plain_row() {
