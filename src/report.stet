@@ -45,7 +45,8 @@ spec fn Section.describes(self, before: Rack, after: Rack) -> Bool {
 }
 
 // Making the report's moves turns the one row into the other, and its loads are those two rows'.
-// It has every overload that could come about on the way, or else a safe work order.
+// It has every overload that could come about on the way, or else a safe work order, and any
+// back-out is that work order's.
 pub spec fn Report.describes(self, before: [Rack], after: [Rack]) -> Bool {
   @sections.size == before.size
     and after.size == before.size
@@ -54,7 +55,8 @@ pub spec fn Report.describes(self, before: [Rack], after: [Rack]) -> Bool {
     and @after.are_of(after)
     and match @guidance {
       :caution(overloads) => partway.are_all_listed(overloads, before, after, @limits.rating)
-      :work_order(entries, _) => work_order.leads(entries, before, after, @limits.rating)
+      :work_order(entries, back_out) => work_order.leads(entries, before, after, @limits.rating)
+        and if back_out is some(given) { given.is_for(entries, before, @limits.rating) }
     }
 }
 

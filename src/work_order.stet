@@ -2,11 +2,12 @@
 // them in exact arithmetic before any is printed.
 part back_out
 
+import ./limits
 import ./meter { Meter }
 import ./moves { Move }
 import ./row { Amps, Phase, Rack, Reading }
 import ./sequence
-import ./steps { Step }
+import ./steps { Change, Step }
 import ./waits
 
 // `rack` and `server` are the names as they're printed, and `then` is the row after the step.

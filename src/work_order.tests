@@ -1,7 +1,7 @@
 import random
 import ./jobs { Job, job_of, random_job }
 import ./samples
-import ./steps { Action, Change }
+import ./steps { Action }
 
 fn steps_for(job: Job) -> List<Step> { propose(job.before, job.after, job.rating) }
 
