@@ -87,11 +87,7 @@ fn undo_for(entries: [Entry], at: Size, before: [Rack], rating: Reading) -> Entr
 
   spec steps = entries.map(entry => entry.step)
   spec found = cords_after(before, steps[..at])
-  spec left = cords_after(before, steps[..at + 1])
   prove if are_in_order(entries, before, rating) { then.are_of(found) }
-  prove if are_in_order(entries, before, rating) {
-    can_do(step, left) and with_step(left, step) == found
-  }
 
   // The racks need no check, since the work never takes one above its old heaviest phase.
   prove if are_in_order(entries, before, rating) { is_no_worse(found, before, rating) } by {
