@@ -14,6 +14,7 @@ Build it with `stet release -o out/rebalance`, and then:
 | `--timeout DURATION` | The time limit for each rack's search (default: `10s`) |
 | `--jobs N` | How many searches run at once (default: one for each CPU) |
 | `--work-order` | Take the fewest moves, and list them as steps that are safe to do in order. See [A work order](#a-work-order) |
+| `--back-out` | Also list the steps that would undo the work order. It needs `--work-order`. See [A back-out](#a-back-out) |
 
 The file is CSV, with a line for each server. `phase` is A, B or C, and `fixed` is yes or no.
 
@@ -77,6 +78,26 @@ The searches still run, and a failed rack stays as it is. But the plan may be an
 
 The steps go rack by rack if that's safe. Otherwise they're reordered, with a waiting server unplugged late and plugged in early. The same input gives the same work order, unless a search fails.
 
+## A back-out
+With `--work-order --back-out`, a second work order comes between the first and the verdict, for when the work is called off. It undoes the steps, last first: a move becomes a move back, a plug becomes an unplug, and an unplug becomes a plug into the old phase. Each keeps the number of the step that it undoes, so start at the last step that was done, and work down. Its `row then` has the row's loads from before that step.
+
+    Back-out: to undo the work, start at the last step that you did.
+    Undo step 3, rack r1
+      unplug a-3 (3.500 A) from phase B, and leave it off
+      row then: A 4.500, B 2.000, C 5.000
+    Undo step 2, rack r1
+      move a-1 (5.000 A) from phase C to B
+      row then: A 4.500, B 7.000, C 0.000
+    Undo step 1, rack r1
+      plug a-3 (3.500 A) into phase C
+      row then: A 4.500, B 7.000, C 3.500
+
+Backing out brings back the old spread, but its steps have to be safe, like any work order's. So **a row that starts with a phase over the rating gets no back-out**, since undoing the work would overload that phase again. It gets this line in its place:
+
+    No back-out: undoing the work would put the breaker back over its rating.
+
+With no moves, or NO PLAN, there's neither. The option changes nothing else in the report, or the exit code.
+
 ## What's proved, checked and tested
 **Proved** of any report that `plan` prints, whatever the file holds and whatever the searches print:
 - It's about the file that was named, and the limits that were given.
@@ -88,6 +109,7 @@ The steps go rack by rack if that's safe. Otherwise they're reordered, with a wa
 - Without `--work-order`, if the moves, in any order, could push a phase over the rating and above its present load, the report has a CAUTION.
 - Without `--work-order`, and short of the last resort, a rack gets one of its own search's plans whole, or no moves, and its heaviest phase carries no more than its heaviest does now.
 - A rack gets no moves unless its search exited cleanly, with plans that give each server one phase and move no fixed one. Such plans are never refused as malformed.
+- From whichever step the work stopped at, a back-out's steps can be done, are safe, give their loads, and leave every server plugged in on its old phase. A back-out that was asked for is withheld only from a row that starts over the rating.
 - A row that already meets both limits gets an OK, and no move is listed.
 - If the verdict is NO PLAN, no move is listed, and the current wiring really does break a limit.
 - It says that no allowed wiring meets both limits only when none does. With up to 12 servers that may move, it never says that there are too many wirings, so there's a plan whenever one is possible.
@@ -103,7 +125,8 @@ A work order's steps are then rehearsed in order, in exact arithmetic. Each has 
 - That the racks' own plans are used when some choice of them fits, and that it's the best choice. That the last resort gives a small row the fewest moves, and then the smallest spread. The searches, the merge and the last resort are compared with brute force on small inputs.
 - That the last resort finds a plan for a larger row. A script checks that it finds the fewest moves for three rows of 200 servers, and a plan for one of 8,000.
 - That a work order has the best plan, the rack-by-rack order when that's safe, and short waits. Small rows are compared with brute force over every wiring and every order of steps, and larger ones over every single move. A script checks that rows of 200 and 360 servers get the fewest moves, and that one of 8,000 comes within a tenth of that.
+- That `--back-out` changes neither the plan nor its work order. Generated rows, and two large ones, are run with and without it.
 - That a search leaves no rack worse off. A row of just one small rack gets a plan if any wiring meets the limits and leaves it no worse off.
-- Laying out the tables, the words after a rack's name, the list of failed searches, and the lines of a CAUTION or a work order. On generated rows, a separate reader carries out the printed report, and checks its moves, loads, counts, timeouts, caution or steps, and verdict. Scripts check the moves, steps and loads for rows of up to 2,000 racks.
+- Laying out the tables, the words after a rack's name, the list of failed searches, and the lines of a CAUTION, a work order or a back-out, with their order and their numbers. On generated rows, a separate reader carries out the printed report, and checks its moves, loads, counts, timeouts, caution or steps, and verdict. It backs out from every step. Scripts check the moves, steps and loads for rows of up to 2,000 racks.
 
 The proofs are about runs that get as far as a report. They don't rule out a crash or a hang.
