@@ -99,34 +99,47 @@ Backing out brings back the old spread, but its steps have to be safe, like any 
 With no moves, or NO PLAN, there's neither. The option changes nothing else in the report, or the exit code.
 
 ## What's proved, checked and tested
-**Proved** of any report that `plan` prints, whatever the file holds and whatever the searches print:
-- It's about the file that was named, and the limits that were given.
-- No CSV record of the file is skipped. Each gives one server, and the racks have just those servers. Each rack is there once.
-- No two racks are printed alike, and nor are two servers of a rack. An ordinary name is printed as it is.
-- Without `--work-order`, making the listed moves, by the printed names, gives the merged plan. Each move has its server's draw and the phase that it's on now, and no server is listed twice. Moves of different servers, or between different phases, never print as the same line.
+**Proved** of any report that `plan` prints, whatever the file holds and whatever the searches print. The proofs start from the servers as they were read, and end at what the report is to say. Reading each line of the file, and most of the report's wording and layout, are only tested.
+
+*The servers*
+- The report is about the file that was named, and the limits that were given.
+- Each record that's read from the file gives one server, and the racks have just those servers. Each rack is there once.
+- No two racks are printed with the same name, and nor are two servers of a rack. An ordinary name is printed as it is.
+
+*The plan*
 - Every server ends in its own rack, with its own draw and on exactly one phase. A fixed server doesn't move.
-- The loads and spreads that go into the tables are those before and after the moves, for each rack and for the row.
-- Without `--work-order`, if the moves, in any order, could push a phase over the rating and above its present load, the report has a CAUTION.
-- Without `--work-order`, and short of the last resort, a rack gets one of its own search's plans whole, or no moves, and its heaviest phase carries no more than its heaviest does now.
 - A rack gets no moves unless its search exited cleanly, with plans that give each server one phase and move no fixed one. Such plans are never refused as malformed.
-- From whichever step the work stopped at, a back-out's steps can be done, are safe, give their loads, and leave every server plugged in on its old phase. A back-out that was asked for is withheld only from a row that starts over the rating.
+- The loads and spreads that go into the tables are those before and after the moves, for each rack and for the row.
+
+*The list of moves, without `--work-order`*
+- Making the listed moves, by the printed names, gives the plan. Each move has its server's draw and the phase that it's on now, and no server is listed twice.
+- Moves of different servers in a rack, or between different phases, never print as the same line.
+- If the moves, in any order, could push a phase of the row over the rating and above its present load, the report has a CAUTION. There's none for a rack's own load on the way.
+- Unless the last resort is used, a rack gets one of its own search's plans whole, or no moves. Its heaviest phase then carries no more than its heaviest does now.
+
+*The back-out*
+- From whichever step the work stopped at, the back-out's steps can be done, are safe, give their loads, and leave every server plugged in on its old phase.
+- It's withheld only from a row that starts over the rating.
+
+*The verdict*
 - A row that already meets both limits gets an OK, and no move is listed.
 - If the verdict is NO PLAN, no move is listed, and the current wiring really does break a limit.
-- It says that no allowed wiring meets both limits only when none does. With up to 12 servers that may move, it never says that there are too many wirings, so there's a plan whenever one is possible.
+- The program concludes that no allowed wiring meets both limits only when none does. A rack whose search failed counts as fixed here, so another run may still find a plan.
+- With up to 12 servers that may move, there's a plan whenever an allowed wiring meets both limits.
 - It exits with 0 just when it has printed an OK, and with 1 just when it has printed a NO PLAN.
 
-**Checked on every run:** before a plan is called OK, the row's loads are added up again, exactly, and compared with the rating and the balance limit. It's proved that this check is right and can't be skipped, and that it's made on the row that the listed moves give. A wiring from the last resort is checked in the same way for a rack whose heaviest phase would carry more than its heaviest does now. A work order's wiring gets both checks, and its moves are counted against those of the plan without the option.
+**Checked on every run:** before a plan is called OK, the row's loads are added up again, exactly, and compared with the rating and the balance limit. It's proved that this check is right and can't be skipped, and that it's made on the row that the listed moves give. A wiring from the last resort is also checked for leaving any rack's heaviest phase with more than that rack's heaviest has now. A work order's wiring gets both checks, and its moves are counted against those of the plan without the option.
 
 A work order's steps are then rehearsed in order, in exact arithmetic. Each has to name a server that changes phase, find it on its old phase or else unplugged, and be safe, and the last has to leave every server plugged in as the tables say. The loads after each step come from that rehearsal. It's proved that the rehearsal accepts only such steps, that its loads are right, and that it can't be skipped. If a plan ever failed any of these checks, the program would stop with no report.
 
 **Only tested,** since the proofs stop here:
-- Reading the options, splitting the file into records and cells, and reading a record's names, draw, phase and fixed mark. Generated files check that a valid file is accepted, that each server is just as its line says, that stray quotes can't hide a line, and that names which differ only invisibly are refused.
+- Reading the options, splitting the file into records and cells without skipping any, and reading a record's names, draw, phase and fixed mark. Generated files check that a valid file is accepted, that each server is just as its line says, that stray quotes can't hide a line that has all its commas, and that names which differ only invisibly are refused.
 - Running and timing the processes, sending each its rack, telling whose output and exit status is whose, and the log. Scripts time out and kill real searches.
 - That the racks' own plans are used when some choice of them fits, and that it's the best choice. That the last resort gives a small row the fewest moves, and then the smallest spread. The searches, the merge and the last resort are compared with brute force on small inputs.
-- That the last resort finds a plan for a larger row. A script checks that it finds the fewest moves for three rows of 200 servers, and a plan for one of 8,000.
+- That the last resort finds a plan for a larger row. A script checks that it finds the fewest moves for three rows of 200 servers, and a plan for one of 8,000. It can still miss a plan that has room to spare, as REVIEWS.md shows.
 - That a work order has the best plan, the rack-by-rack order when that's safe, and short waits. Small rows are compared with brute force over every wiring and every order of steps, and larger ones over every single move. A script checks that rows of 200 and 360 servers get the fewest moves, and that one of 8,000 comes within a tenth of that.
 - That `--back-out` changes neither the plan nor its work order. Generated rows, and two large ones, are run with and without it.
 - That a search leaves no rack worse off. A row of just one small rack gets a plan if any wiring meets the limits and leaves it no worse off.
-- Laying out the tables, the words after a rack's name, the list of failed searches, and the lines of a CAUTION, a work order or a back-out, with their order and their numbers. On generated rows, a separate reader carries out the printed report, and checks its moves, loads, counts, timeouts, caution or steps, and verdict. It backs out from every step. Scripts check the moves, steps and loads for rows of up to 2,000 racks.
+- Laying out the tables, the words after a rack's name, the list of failed searches, the verdict's words after OK or NO PLAN (so which of the two NO PLAN lines is printed), and the lines of a CAUTION, a work order or a back-out, with their order and their numbers. On generated rows, a separate reader carries out the printed report, and checks its moves, loads, counts, timeouts, caution or steps, and verdict. It backs out from every step. Scripts check the moves, steps and loads for rows of up to 2,000 racks.
 
 The proofs are about runs that get as far as a report. They don't rule out a crash or a hang.
