@@ -1,5 +1,51 @@
 # Reviews
 
+## 2027-01-07, a second look
+The code is the same as in the review below, so its bug and its gaps still stand. One more bug was found. No printed step was found to be unsafe or wrong.
+
+### Bug: a work order for twelve like racks takes 32 moves where 18 would do
+This makes twelve racks of thirty servers, all built and wired alike:
+
+    { echo rack,server,amps,phase,fixed
+      for r in $(seq 12); do
+        seq 5 | sed "s/.*/r$r,db-A&,3,A,no/"
+        seq 5 | sed "s/.*/r$r,web-A&,2.5,A,no/"
+        for p in B C; do
+          seq 2 | sed "s/.*/r$r,db-$p&,3,$p,no/"
+          seq 8 | sed "s/.*/r$r,web-$p&,2.5,$p,no/"
+        done
+      done
+    } > row.csv
+    rebalance plan row.csv --rating 350 --balance-limit 5 --work-order
+
+**The right answer** is close to 18 moves, which is the fewest. The row carries 330, 312 and 312 A. In each of any three racks, move one `db` from A to B, three `web` from B to C, and two `db` from C to B. Those racks then carry 24.5, 27.5 and 27.5 A, where their heaviest phase carried 27.5 A, and the row carries 321, 316.5 and 316.5 A. Only one server in each has to wait: unplug `db-C1`, move `web-B1`, `db-C2`, `web-B2`, `web-B3` and `db-A1`, and plug `db-C1` in. A separate program found each of those steps safe.
+
+The work order's ticket (TICKET.md in commit 9d881d2) says that every move is an outage, and that "Twelve racks of thirty servers should take seconds, and come close to the fewest moves." README.md promises only the best found, but it warns of "many moves to spare" just for "a row of thousands of servers".
+
+**The program** says OK with 32 moves in eleven racks, and 10 servers wait. That's 14 needless outages, with no failed search and no hint that there's a shorter way. The limit needn't be tight:
+
+| `--balance-limit` | Fewest moves | The program's |
+|-|-|-|
+| 4 | 20 | 38 |
+| 5 | 18 | 32 |
+| 6 | 16 | 25 |
+| 8 | 15 | 22 |
+| 10 | 11 | 17 |
+
+It's uncommon. Of 476 generated rows of twelve like racks, six got at least 45% more moves than the fewest, such as 51 for 29, and 36 for 20. All 140 rows of other shapes got the fewest.
+
+### Gaps for the owner to decide
+1. **A rack that's typed as both `r1` and `R1` can be overloaded by a "safe" step.** NOTES.md says that case matters in names, so they count as two racks. Take `r1,a,5,A,no` and `R1,b,5,B,yes`, and two other racks that each have a fixed 5 A on A and on C. At `--rating 12 --balance-limit 4 --work-order`, `a` moves to B, so the real rack carries 10 A on a phase where its heaviest carried 5 A. With one spelling it's NO PLAN. The only sign is that the report has both headings. Should rack names that differ only in case be refused, as look-alikes are?
+2. **Stray quotes can also hide a line that has all its commas, if the line before it ends in a lone CR.** With a column for notes, `r1,b,3,B,no,"`, a CR, and `r1,c,30,A,no,"` are read as one server, and the row was called OK at `--rating 16`. It takes a file with mixed line ends, since a lone CR outside quotes is refused, so it's unlikely. Should it be refused along with gap 2 below?
+
+### What was tried
+The review below had exact answers only for rows of up to 12 servers that may move. This one used a separate, exact solver for larger rows, with the program built by `stet release`.
+- 616 rows of up to several hundred servers: like racks, racks wired in rotation or by model, racks on only two phases, racks that are already even, and a few large servers among small ones. Each could meet its limits, and each got a plan. On 159 of them, a separate program followed the whole work order, and any back-out from the last step.
+- 120 rows of 12 movable servers at the tightest limits that they could meet. Each got the fewest moves, in under half a second.
+- Killing a search, stopping one, and writing junk into one's reply, with `--work-order --back-out`. Each was listed rightly, and its rack got no steps.
+- Deleting the program and overwriting the file during a run, which changed nothing. SIGINT, SIGTERM and SIGHUP, which left no search running. SIGCHLD ignored or blocked, one CPU, and an empty environment.
+- Repeated and malformed options, ditto marks, inch marks, decimal commas, blank and repeated columns, and NUL bytes.
+
 ## 2027-01-07, after `--back-out`
 One bug was found. No printed plan, work order or back-out was found to be unsafe or wrong.
 
