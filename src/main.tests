@@ -6,11 +6,14 @@ import ./electrician { amps_text }
 import ./row { Amps }
 import ./samples { rack_of }
 
-// Runs a test's commands on a machine that has these servers in row.csv.
-fn with_row(servers: Str, scene: fn()) {
-  file = "rack,server,amps,phase,fixed\n{servers}\n"
+// Runs a test's commands on a machine that has this text in row.csv.
+fn with_file(file: Str, scene: fn()) {
   files: [(Str, [u8])] = [("row.csv", file.bytes)]
   scenarios.run(main, autostart: false, files: files, other_programs: _ => main(), scene)
+}
+
+fn with_row(servers: Str, scene: fn()) {
+  with_file("rack,server,amps,phase,fixed\n{servers}\n", scene)
 }
 
 // Each rack is as even as it can be, but all three have their odd server on phase A.
@@ -550,6 +553,51 @@ test "a file that's missing or wrong is refused" with scenarios {
       exit_code: 2,
       stderr: "rebalance: row.csv: line 2: phase has to be A, B or C\n",
     }
+  })
+}
+
+test "a line break inside quotes is refused, at the line where they open" with scenarios {
+  (servers, line) = each(
+    ("r1,a,3,A,no,\nr1,b,3,B,no,\"\nr1,c,30,A,no\"\n", 3),
+    ("r1,a,3,A,no,\nr1,b,3,B,no,\"\rr1,c,30,A,no,\"\n", 3),
+    ("r1,a,3,A,no,\"new in May\nsee the log\"\nr1,b,3,B,no,\n", 2),
+  )
+
+  with_file("rack,server,amps,phase,fixed,notes\n{servers}", () => {
+    expect run_command("plan row.csv --rating 16 --balance-limit 4") == CommandResult {
+      exit_code: 2,
+      stderr: "rebalance: row.csv: line {line}: a quote has to close before any line break, as "
+        + "each record is one line\n",
+    }
+  })
+}
+
+test "quotes within a line are read, and servers may differ only in case" with scenarios {
+  lines: [Str] = [
+    "rack,server,amps,phase,fixed,notes",
+    `r1,db,3,A,no,"was on B, then C, 19"" deep"`,
+    `"r1",DB,3,B,no,""`,
+    `r1,web,2,C,yes,"A,B"`,
+  ]
+
+  with_file(lines.join("\r\n") + "\r\n", () => {
+    run = run_command("plan row.csv --rating 16 --balance-limit 4")
+    expect run.exit_code == 0 and run.stdout == """
+      Rack r1: no moves
+        amps    phase A  phase B  phase C  spread
+        before    3.000    3.000    2.000   1.000
+        after     3.000    3.000    2.000   1.000
+
+      Row: rating 16.000 A, balance limit 4.000 A
+        amps    phase A  phase B  phase C  spread
+        before    3.000    3.000    2.000   1.000
+        after     3.000    3.000    2.000   1.000
+
+      Failed searches: none
+
+      OK: with no moves, the row is within both limits.
+
+      """
   })
 }
 
