@@ -101,6 +101,12 @@ proof fn servers_stay_distinct(rack: Rack, entries: [Entry]) {
 fn read_entries(text: Str) -> List<Entry> {
   claim if succeeds { are_distinct(result) }
 
+  // There's an entry for each line but the header and empty ones, and no CR hides another line.
+  claim if succeeds {
+    result.size == text.lines().count(line => not line.is_empty()) - 1
+      and every line in text.lines() { not line.has('\r') }
+  }
+
   // It reads to the end of the file, and each line that it reads gives one entry.
   claim if succeeds {
     last next_line returned false and result.size == next_line.calls.size - 1

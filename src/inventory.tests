@@ -211,6 +211,26 @@ test "whatever quotes stray into a file, it's refused or has a server for each l
   }
 }
 
+test "a quote that runs past its line's end is refused there, whatever follows" (seed: u64) {
+  var rng = random.new(seed)
+  var lines: List<Text> = ["rack,server,amps,phase,fixed,note"]
+  for at in 0..rng.below(4) {
+    lines.push(any_of(edit rng, ["", "r1,s{at},5,A,no,", "\"r1\",s{at},5,A,no,\"19\"\", A\""]))
+  }
+
+  // It may open in any cell of any line, even the header.
+  at = rng.below(lines.size + 1)
+  opening =
+    any_of(edit rng, ["", "\"r1\",", "r1,db,5,A,no,"]) + "\"" + any_of(edit rng, ["", "a\"\""])
+  var file = lines[..at].map(line => line + any_of(edit rng, ["\n", "\r\n"])).join("") + opening
+  file.add(each("\n", "\r\n", "\r"))
+  for _ in 0..rng.below(6) {
+    file.add(any_of(edit rng, ["\"", "\"\n", "\n", "\r", ",", "r1,web,30,A,no", "see the log"]))
+  }
+
+  expect parse(file) fails Invalid { line: at + 1, problem: :hidden_line }
+}
+
 // What a copy from a web page or another system can add to a name, without showing.
 const unseen: [Str] = [
   "\u{ad}",
