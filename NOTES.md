@@ -10,7 +10,7 @@
 4. Every server ends on exactly one phase. None is lost or counted twice.
 5. A server that I marked fixed never moves.
 6. A rack whose search timed out, crashed or returned a malformed plan stays as it is.
-7. The report is about every line of my file, and making its moves gives the loads that it prints.
+7. No server's line in my file is left out without a word, and making the report's moves gives the loads that it prints.
 8. If the moves could push a phase over the rating on the way, I'm warned, or else given a work order.
 9. I'm told that no allowed wiring meets the limits only when none does.
 10. No plan loads a rack's heaviest phase more than it's loaded now.
@@ -26,9 +26,8 @@
 **The file**
 - Currents, in the file and the options, run from 0 to 1,000,000 amps with at most three decimal places. Anything finer is refused, not rounded.
 - A load that's exactly at a limit meets it.
-- Columns may come in any order, and others are ignored, but no two may have the same name. Case doesn't matter in column names, phases, or yes and no, but it does in the names of racks and servers. Spaces around a cell are dropped.
+- Columns may come in any order, and others are ignored, but no two may have the same name. Case doesn't matter in column names, phases, or yes and no, but it does in the names of racks and servers. Spaces around a cell are dropped, and empty lines are skipped.
 - A server's name has to be unique in its rack, and may be used again in another. A blank `fixed` is refused, and so is a file with no servers.
-- A quoted cell may have several lines. But two stray quotes, such as ditto marks, could hide a server that way. So the file is refused if such a record has a second phase in it and a whole line's commas inside quotes, or if such a header has a phase in it.
 - A control character or a direction mark in a name is printed as U+FFFD. A file is refused if two racks, or two servers of one rack, would then look alike, since a move could be made on the wrong one. Names look alike if they differ only in invisible characters, in the kind or number of spaces, or in how an accent is encoded. A name with nothing visible is blank. Letters that only resemble each other, such as O and 0, or a Latin and a Cyrillic a, count as different.
 
 **The searches**

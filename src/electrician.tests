@@ -69,7 +69,7 @@ fn loads_text(racks: [Rack]) -> Text {
 
 pub fn amps_text(milliamps: Int) -> Text { "{milliamps / 1000}.{(milliamps % 1000).zero_pad(3)}" }
 
-fn label(name: Str) -> Text { name.replace("\n", "\u{fffd}") }
+fn label(name: Str) -> Text { name.replace("\u{b}", "\u{fffd}") }
 
 fn count_text(count: Int) -> Text {
   match count {
@@ -238,7 +238,7 @@ const awkward_names: [Str] = [
   "web",
   "Web",
   "web (1.000 A) from phase A to B",
-  "db\n  move web",
+  "db\u{b}  move web",
   "Rack r1: 1 move",
   "\"é\", old",
 ]

@@ -16,7 +16,7 @@ pub table Problem | message: LogLine {
   bad_fixed       | "fixed has to be yes or no"
   repeated_server | "this rack already has a server of that name"
   look_alike      | "a name differs from an earlier one only in ways that can't be seen"
-  hidden_line     | "a quote isn't closed until a later line, and seems to hide a server's line"
+  open_quote      | "a quote has to close before any line break, as each record is one line"
 }
 
 Invalid is Shown {
@@ -107,57 +107,82 @@ fn read_entries(text: Str) -> List<Entry> {
       and every line in text.lines() { not line.has('\r') }
   }
 
-  // It reads to the end of the file, and each line that it reads gives one entry.
-  claim if succeeds {
-    last next_line returned false and result.size == next_line.calls.size - 1
-  }
-
-  var lines = csv.named_reader(text, ',')
-  if header_hides_a_line(lines.names) { fail invalid(lines, :hidden_line) }
-  lines.rename_columns(name => name.trim().lower_ascii())
-  if columns.any(column => not lines.names.has(column)) { fail invalid(lines, :missing_column) }
+  lines = text.lines()
+  first = lines.find_where(line => not line.is_empty())
+    else fail Invalid { line: 1, problem: :missing_column }
+  header = read_header(lines[first], first + 1)
 
   var entries = List<Entry>(), names = Names {}
-  while next_line(edit lines) {
-    invariant entries.size == next_line.calls.size
-    invariant every entry in entries { names.has(entry) }
+  for at in first + 1..lines.size {
+    invariant entries.size == lines[..at].count(line => not line.is_empty()) - 1
+    invariant every line in lines[..at] { not line.has('\r') }
+    invariant are_distinct(entries) and every entry in entries { names.has(entry) }
 
-    if hides_a_line(lines.row) { fail invalid(lines, :hidden_line) }
-    rack = cell(lines, "rack")
-    server = parse_server(lines)
+    if lines[at].is_empty() { continue }
+    record = Record(header, lines[at], at + 1)
+    rack = record.cell("rack")
+    server = parse_server(record)
     if appearance(rack).is_empty() or appearance(server.name).is_empty() {
-      fail invalid(lines, :blank_name)
+      fail record.invalid(:blank_name)
     }
 
-    if names.add(rack, server.name) is some(problem) { fail invalid(lines, problem) }
+    if names.add(rack, server.name) is some(problem) { fail record.invalid(problem) }
     entries.push(Entry { rack, server })
   }
 
-  if entries.is_empty() { fail invalid(lines, :no_servers) }
+  if entries.is_empty() { fail Invalid { line: first + 1, problem: :no_servers } }
   entries
 }
 
-// The claims count these calls, since the reader's own also take in the header.
-fn next_line(edit lines: csv.Reader) -> Bool { lines.next() }
+// CSV lets a quoted cell have line breaks, but two stray quotes, such as ditto marks, would then
+// hide the servers between them. So each line is read by itself.
+fn split_cells(text: Str, line: Size) -> List<Text> {
+  claim if succeeds { not text.has('\r') }
 
-const cell_ends = ascii_set(",\n")
+  if text.find('\r') is some(at) {
+    if text[..at].count("\"") % 2 == 1 { fail Invalid { line, problem: :open_quote } }
+    fail csv.ParseError { line, kind: :bare_cr }
+  }
 
-// Two stray quotes, such as ditto marks, make one cell of all that's between them, and that's valid
-// CSV. Unlike a note of several lines, it brings in a whole line's commas, and a second phase.
-fn hides_a_line(cells: [Text]) -> Bool {
-  spans_lines(cells)
-    and cells.sum(text => text.count(",")) >= cells.size - 1
-    and phases_in(cells) > 1
+  var reader = csv.reader_with_blank_lines(text, ',')
+  _ = reader.next() catch e {
+    if e.kind is :unclosed_quote { fail Invalid { line, problem: :open_quote } }
+    fail csv.ParseError { line, kind: e.kind }
+  }
+
+  reader.row.map(cell => cell.trim())
 }
 
-// Commas prove nothing here, since a line that runs on from the header adds to its columns.
-fn header_hides_a_line(names: [Text]) -> Bool { spans_lines(names) and phases_in(names) > 0 }
+// Returns the columns' names.
+fn read_header(text: Str, line: Size) -> List<Text> {
+  claim if succeeds { not text.has('\r') }
 
-fn spans_lines(cells: [Text]) -> Bool { cells.any(text => text.has('\n')) }
+  header = split_cells(text, line).map(name => name.lower_ascii())
+  named = header.filter(name => not name.is_empty())
+  if Set.of(named).size < named.size { fail csv.ParseError { line, kind: :duplicate_column } }
+  if columns.any(column => not header.has(column)) {
+    fail Invalid { line, problem: :missing_column }
+  }
 
-fn phases_in(cells: [Text]) -> Int {
-  cells.join(",").split_in(cell_ends).count(part => phase_of(part.trim()) is not none)
+  header
 }
+
+// A server's line, with a cell for each column of the header.
+type Record { header: [Text], cells: List<Text>, line: Size }
+
+fn Record.new(header: [Text], text: Str, line: Size) -> Record {
+  claim if succeeds { not text.has('\r') }
+
+  cells = split_cells(text, line)
+  if cells.size != header.size { fail csv.ParseError { line, kind: :wrong_cell_count } }
+  Record { header, cells, line }
+}
+
+fn Record.cell(self, column: Str) -> Text {
+  @cells[@header.find(column) else panic("the header has every column")]
+}
+
+fn Record.invalid(self, problem: Problem) -> Invalid { Invalid { line: @line, problem } }
 
 // What a person sees of a text, which leaves out invisible characters, the kind and number of
 // spaces, and how an accent is encoded.
@@ -181,25 +206,17 @@ fn Names.add(edit self, rack: Str, server: Str) -> Problem? {
   if earlier == server { :repeated_server } else { :look_alike }
 }
 
-fn parse_server(lines: csv.Reader) -> Server {
-  amps = Amps.read(cell(lines, "amps")) else fail invalid(lines, :bad_amps)
-  draw = Reading.of(amps) else fail invalid(lines, :bad_amps)
-  phase = phase_of(cell(lines, "phase")) else fail invalid(lines, :bad_phase)
+fn parse_server(record: Record) -> Server {
+  amps = Amps.read(record.cell("amps")) else fail record.invalid(:bad_amps)
+  draw = Reading.of(amps) else fail record.invalid(:bad_amps)
+  phase = Phase.from_name(record.cell("phase").lower_ascii()) else fail record.invalid(:bad_phase)
 
   // A blank is refused, since a guess could move a server that has to stay.
-  is_fixed = match cell(lines, "fixed").lower_ascii() {
+  is_fixed = match record.cell("fixed").lower_ascii() {
     "yes" => true
     "no" => false
-    else => fail invalid(lines, :bad_fixed)
+    else => fail record.invalid(:bad_fixed)
   }
 
-  Server { name: cell(lines, "server"), draw, phase, is_fixed }
+  Server { name: record.cell("server"), draw, phase, is_fixed }
 }
-
-fn phase_of(text: Str) -> Phase? { Phase.from_name(text.lower_ascii()) }
-
-fn cell(lines: csv.Reader, column: Str) -> Text {
-  (lines.get(column) else panic("the header has every column")).trim()
-}
-
-fn invalid(lines: csv.Reader, problem: Problem) -> Invalid { Invalid { line: lines.line, problem } }

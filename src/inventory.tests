@@ -36,10 +36,10 @@ test "a mistake is reported with its line" {
 
 test "names that the report couldn't tell apart are refused" {
   lines = each(
-    "r1,db\t1,5,A,yes\nr1,\"db\n1\",5,A,no",
+    "r1,db\t1,5,A,yes\nr1,\"db\u{b}1\",5,A,no",
     "r1,db\u{fffd},5,A,yes\nr1,db\u{200f},5,A,no",
-    "r\t1,db,5,A,yes\n\"r\n1\",db,5,A,no",
-    "r\t1,db,5,A,yes\n\"r\n1\",web,5,A,no",
+    "r\t1,db,5,A,yes\n\"r\u{b}1\",db,5,A,no",
+    "r\t1,db,5,A,yes\n\"r\u{b}1\",web,5,A,no",
   )
   expect parse(header + lines) fails Invalid { line: 3, problem: :look_alike }
 }
@@ -53,7 +53,7 @@ test "so is a name that passes for a fixed server's by a character that can't be
 }
 
 test "servers in different racks may look alike" {
-  expect parse("{header}r1,db\t1,5,A,yes\nr2,\"db\n1\",5,A,no").size == 2
+  expect parse("{header}r1,db\t1,5,A,yes\nr2,\"db\u{b}1\",5,A,no").size == 2
 }
 
 test "a file needs every column, and a server" {
@@ -81,7 +81,7 @@ table Name | text: Str {
   capital  | "Web"
   longer   | "web 1"
   quoted   | "\"db\", old"
-  two_line | "a\nb"
+  tabbed   | "a\tb"
   accented | "é"
   column   | "rack"
 }
@@ -95,7 +95,7 @@ fn csv_line(edit rng: random.Rng, cells: [Text], order: [Int]) -> Text {
   var written = List<Text>()
   for at in order {
     padded = " ".repeat(rng.below(2)) + cells[at] + " ".repeat(rng.below(2))
-    is_quoted = padded.has('"') or padded.has('\n') or rng.below(3) == 0
+    is_quoted = padded.has('"') or rng.below(3) == 0
     written.push(if is_quoted { "\"{padded.replace("\"", "\"\"")}\"" } else { padded })
   }
 
@@ -156,7 +156,7 @@ test "every line of a valid file becomes one server, in its own rack" (
 
 test "two ditto marks can't hide a server's line" {
   file = "rack,server,amps,phase,fixed,note\nr1,a,5,A,no,new\nr1,b,5,B,no,\"\nr1,c,500,C,no,\"\n"
-  expect parse(file) fails Invalid { line: 3, problem: :hidden_line }
+  expect parse(file) fails Invalid { line: 3, problem: :open_quote }
 }
 
 test "nor can a quote that's left open in the header" {
@@ -166,18 +166,31 @@ test "nor can a quote that's left open in the header" {
   )
   expect parse("rack,server,amps,phase,fixed,{lines}") fails Invalid {
     line: 1,
-    problem: :hidden_line,
+    problem: :open_quote,
   }
 }
 
-test "a note may have several lines, or many commas" {
-  note = each(
-    "feed:\nB",
-    "two feeds, A,\nand B",
-    "fans, disks, cards,\nrails, cables, lid",
-    "a,b,c,d,e,f",
+test "a note may have many commas, but it can't have several lines, and nor can a heading" {
+  start = "rack,server,amps,phase,fixed,note\nr1,db,5,A,no,"
+  expect parse("{start}\"a,b,c,d,e,f\"\n").size == 1
+
+  note = each("feed:\nB", "two feeds, A,\nand B", "fans, disks, cards,\nrails, cables, lid")
+  expect parse("{start}\"{note}\"\n") fails Invalid { line: 2, problem: :open_quote }
+  expect parse("rack,server,amps,phase,fixed,\"last\nnote\"\nr1,db,5,A,no,\n") fails Invalid {
+    line: 1,
+    problem: :open_quote,
+  }
+}
+
+test "a mistake in the CSV itself is reported with its line, counting empty ones" {
+  (lines, kind) = each(
+    ("\n\nrack,server,amps,phase,fixed, Rack", csv.ErrorKind.duplicate_column),
+    ("{header}\nr1,db,1,A,no,", csv.ErrorKind.wrong_cell_count),
+    ("{header}\nr1,19\" db,1,A,no", csv.ErrorKind.bare_quote),
+    ("{header}\nr1,\"19\" db,1,A,no", csv.ErrorKind.text_after_quote),
+    ("{header}\nr1,db,1,A,no\rr1,web,1,A,no", csv.ErrorKind.bare_cr),
   )
-  expect parse("rack,server,amps,phase,fixed,\"last\nnote\"\nr1,db,5,A,no,\"{note}\"\n").size == 1
+  expect parse(lines) fails csv.ParseError { line: 3, kind }
 }
 
 // A cell as someone might type it, who doesn't know that quotes mean something in CSV.
@@ -228,7 +241,7 @@ test "a quote that runs past its line's end is refused there, whatever follows" 
     file.add(any_of(edit rng, ["\"", "\"\n", "\n", "\r", ",", "r1,web,30,A,no", "see the log"]))
   }
 
-  expect parse(file) fails Invalid { line: at + 1, problem: :hidden_line }
+  expect parse(file) fails Invalid { line: at + 1, problem: :open_quote }
 }
 
 // What a copy from a web page or another system can add to a name, without showing.
