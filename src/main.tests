@@ -601,6 +601,17 @@ test "quotes within a line are read, and servers may differ only in case" with s
   })
 }
 
+test "a rack that's typed as both r1 and R1 is refused" with scenarios {
+  others = "r2,c,5,A,yes\nr2,d,5,C,yes\nr3,e,5,A,yes\nr3,f,5,C,yes"
+  with_row("r1,a,5,A,no\nR1,b,5,B,yes\n{others}", () => {
+    expect run_command("plan row.csv --rating 12 --balance-limit 4 --work-order") == CommandResult {
+      exit_code: 2,
+      stderr: "rebalance: row.csv: line 3: the rack's name differs from an earlier one only in "
+        + "case, or in case and in ways that can't be seen\n",
+    }
+  })
+}
+
 test "a wrong option is refused by name" with scenarios {
   (options, name) = each(
     ("--balance-limit 1", "--rating"),
