@@ -49,6 +49,13 @@ pub fn parse(text: Str) -> List<Rack> {
 
   claim if succeeds { row.has_distinct_names(result) }
 
+  // No rack is there under two spellings.
+  claim if succeeds {
+    every at, rack in result {
+      every earlier in 0..at { rack_key(result[earlier].name) != rack_key(rack.name) }
+    }
+  }
+
   listed = read_entries(text)
   racks = racks_of(listed)
   proof names_stay_distinct(racks, listed)
@@ -189,6 +196,12 @@ fn Record.invalid(self, problem: Problem) -> Invalid { Invalid { line: @line, pr
 fn appearance(text: Str) -> Text {
   visible = unicode.split_where(text, char => unicode.is_default_ignorable(char)).join("")
   unicode.nfc(unicode.words(visible).join(" "))
+}
+
+// All the spellings of a rack's name have the same key, in any case. Turkish pairs ı with I and i
+// with İ, so those four count as one letter.
+fn rack_key(name: Str) -> Text {
+  unicode.name_key(unicode.upper(appearance(row.printed(name)))).replace("i\u{307}", "i")
 }
 
 // The names that the file has used so far, each under the way that it looks.

@@ -294,3 +294,45 @@ test "names are accepted just when a person could read them and tell them apart"
     expect parse(file).sum(rack => rack.servers.size) == 2
   }
 }
+
+test "a rack's second spelling is refused at its first line, and another rack isn't" (seed: u64) {
+  var rng = random.new(seed), lines = List<Text>(), first_spellings = Map<Int, Text>()
+
+  // Each list has one rack's name in several cases.
+  racks: List<List<Text>> = [
+    ["r1", "R1"],
+    ["café 1", "Café 1", "CAFÉ 1"],
+    ["cafe 1", "CAFE 1"],
+    ["straße", "STRASSE", "STRAẞE"],
+    ["οδος", "ΟΔΟΣ", "Οδοσ"],
+    ["ışık", "Işık", "IŞIK"],
+    ["ipek", "İpek", "IPEK"],
+  ]
+
+  for line in 2..12 {
+    rack = rng.below(racks.size)
+    var spelling = respelled(edit rng, racks[rack][rng.below(racks[rack].size)])
+    first: Text = first_spellings.get_or_insert(rack, spelling)
+    if rng.below(2) == 0 { spelling = first }
+    lines.push("{spelling},s{line},5,A,no\n")
+    if spelling.trim() != first.trim() {
+      lines.push(lines[lines.size - 1].replace(",s", ",t"))
+      expect parse(header + lines.join("")) fails Invalid { line, .. }
+      return
+    }
+
+    expect parse(header + lines.join("")).size == first_spellings.size
+  }
+}
+
+test "any letter's other case makes a second spelling of a rack, but another server" {
+  for code in 0..0x20000 {
+    letter = Char.of(u32(code)) else continue
+    name = "{letter}"
+    for other in [unicode.upper(name), unicode.lower(name), "{unicode.title_char(letter)}"] {
+      if appearance(other) == appearance(name) { continue }
+      expect parse("{header}{name},a,5,A,no\n{other},b,5,A,no") fails Invalid { line: 3, .. }
+      expect parse("{header}r1,{name},5,A,no\nr1,{other},5,A,no")[0].servers.size == 2
+    }
+  }
+}
