@@ -21,13 +21,15 @@
 15. A row that gets a plan without `--work-order` gets one with it, in no more moves.
 16. From wherever the work stopped, following a back-out gives the loads printed, and leaves every server plugged in.
 17. `--back-out` changes neither the plan nor its work order.
+18. Two spellings of one rack's name that differ only in case are never planned as two racks.
 
 ## Other rules
 **The file**
 - Currents, in the file and the options, run from 0 to 1,000,000 amps with at most three decimal places. Anything finer is refused, not rounded.
 - A load that's exactly at a limit meets it.
-- Columns may come in any order, and others are ignored, but no two may have the same name. Case doesn't matter in column names, phases, or yes and no, but it does in the names of racks and servers. Spaces around a cell are dropped, and empty lines are skipped.
+- Columns may come in any order, and others are ignored, but no two may have the same name. Case doesn't matter in column names, phases, or yes and no, but it does in servers' names. Spaces around a cell are dropped, and empty lines are skipped.
 - A server's name has to be unique in its rack, and may be used again in another. A blank `fixed` is refused, and so is a file with no servers.
+- Racks' names are compared in any alphabet, so `straße` and `STRASSE` differ only in case. The Turkish ı and İ count as cases of i.
 - A control character or a direction mark in a name is printed as U+FFFD. A file is refused if two racks, or two servers of one rack, would then look alike, since a move could be made on the wrong one. Names look alike if they differ only in invisible characters, in the kind or number of spaces, or in how an accent is encoded. A name with nothing visible is blank. Letters that only resemble each other, such as O and 0, or a Latin and a Cyrillic a, count as different.
 
 **The searches**

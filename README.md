@@ -24,6 +24,8 @@ The file is CSV, with a line for each server. `phase` is A, B or C, and `fixed` 
 
 **Each record is one line.** A cell in quotes may hold commas and doubled quotes, but no line break (LF or CR), even in the header or a note, since two stray quotes could then hide a server. Such a file is refused, with the number of the line where the quote opens.
 
+Spell a rack's name the same way on every line. A file with both `r1` and `R1` is refused, at the first line with the second spelling. Case does matter in servers' names.
+
 The report has each rack's moves and loads, and then the row's loads, the searches that failed and the verdict. Each search's start and end are logged on standard error.
 
     Rack r2: 1 move
@@ -107,6 +109,7 @@ With no moves, or NO PLAN, there's neither. The option changes nothing else in t
 - The report is about the file that was named, and the limits that were given.
 - The file gives as many servers as it has lines, not counting the header and empty lines, and no line has a CR inside it. The racks have just those servers. Each rack is there once.
 - No two racks are printed with the same name, and nor are two servers of a rack. An ordinary name is printed as it is.
+- No two racks have the same name once it's been put in one case. Putting it in one case is only tested.
 
 *The plan*
 - Every server ends in its own rack, with its own draw and on exactly one phase. A fixed server doesn't move.
@@ -135,7 +138,7 @@ With no moves, or NO PLAN, there's neither. The option changes nothing else in t
 A work order's steps are then rehearsed in order, in exact arithmetic. Each has to name a server that changes phase, find it on its old phase or else unplugged, and be safe, and the last has to leave every server plugged in as the tables say. The loads after each step come from that rehearsal. It's proved that the rehearsal accepts only such steps, that its loads are right, and that it can't be skipped. If a plan ever failed any of these checks, the program would stop with no report.
 
 **Only tested,** since the proofs stop here:
-- Reading the options, splitting a line into cells, and reading its names, draw, phase and fixed mark. Generated files check that a valid file is accepted, that each server is just as its line says, that a quote left open is refused at its own line, and that names which differ only invisibly are refused.
+- Reading the options, splitting a line into cells, and reading its names, draw, phase and fixed mark. Generated files check that a valid file is accepted, that each server is just as its line says, that a quote left open is refused at its own line, and that names which differ only invisibly are refused, as are racks' names which differ only in case. Every letter that has a case is tried.
 - Running and timing the processes, sending each its rack, telling whose output and exit status is whose, and the log. Scripts time out and kill real searches.
 - That the racks' own plans are used when some choice of them fits, and that it's the best choice. That the last resort gives a small row the fewest moves, and then the smallest spread. The searches, the merge and the last resort are compared with brute force on small inputs.
 - That the last resort finds a plan for a larger row. A script checks that it finds the fewest moves for three rows of 200 servers, and a plan for one of 8,000. It can still miss a plan that has room to spare, as REVIEWS.md shows.

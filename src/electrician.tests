@@ -254,6 +254,9 @@ pub fn awkward_row(edit rng: random.Rng) -> List<Rack> {
   scale = rng.choice([4, 10_000, 60_000_000]) else panic("there are scales")
   var racks = List<Rack>()
   for rack in some_names(edit rng, 4) {
+    // Unlike servers, racks can't differ only in case.
+    if racks.any(earlier => earlier.name.lower_ascii() == rack.lower_ascii()) { continue }
+
     var servers = List<Server>()
     for name in some_names(edit rng, 4) {
       draw = Reading(Amps.units(rng.below(scale)))

@@ -16,6 +16,7 @@ pub table Problem | message: LogLine {
   bad_fixed       | "fixed has to be yes or no"
   repeated_server | "this rack already has a server of that name"
   look_alike      | "a name differs from an earlier one only in ways that can't be seen"
+  rack_case       | "the rack's name differs from an earlier one only in case, or in case and in ways that can't be seen"
   open_quote      | "a quote has to close before any line break, as each record is one line"
 }
 
@@ -52,7 +53,9 @@ pub fn parse(text: Str) -> List<Rack> {
   // No rack is there under two spellings.
   claim if succeeds {
     every at, rack in result {
-      every earlier in 0..at { rack_key(result[earlier].name) != rack_key(rack.name) }
+      every earlier in 0..at {
+        rack_key(row.printed(result[earlier].name)) != rack_key(row.printed(rack.name))
+      }
     }
   }
 
@@ -74,7 +77,7 @@ spec fn are_told_apart(a: Entry, b: Entry) -> Bool {
   if a.rack == b.rack {
     appearance(row.printed(a.server.name)) != appearance(row.printed(b.server.name))
   } else {
-    appearance(row.printed(a.rack)) != appearance(row.printed(b.rack))
+    rack_key(row.printed(a.rack)) != rack_key(row.printed(b.rack))
   }
 }
 
@@ -200,21 +203,27 @@ fn appearance(text: Str) -> Text {
 
 // All the spellings of a rack's name have the same key, in any case. Turkish pairs ı with I and i
 // with İ, so those four count as one letter.
-fn rack_key(name: Str) -> Text {
-  unicode.name_key(unicode.upper(appearance(row.printed(name)))).replace("i\u{307}", "i")
+fn rack_key(printed: Str) -> Text {
+  unicode.name_key(unicode.upper(appearance(printed))).replace("i\u{307}", "i")
 }
 
-// The names that the file has used so far, each under the way that it looks.
+// The names that the file has used so far, a rack's under its key, and a server's under the way
+// that it looks.
 type Names { racks: Map<Text, Text> = Map(), servers: Map<(Text, Text), Text> = Map() }
 
 spec fn Names.has(self, entry: Entry) -> Bool {
-  @racks.get(appearance(row.printed(entry.rack))) == entry.rack
+  @racks.get(rack_key(row.printed(entry.rack))) == entry.rack
     and @servers.has((entry.rack, appearance(row.printed(entry.server.name))))
 }
 
 // The electrician finds a server by its printed names, so those mustn't fit any other.
 fn Names.add(edit self, rack: Str, server: Str) -> Problem? {
-  if @racks.get_or_insert(appearance(row.printed(rack)), rack) != rack { return :look_alike }
+  first = @racks.get_or_insert(rack_key(row.printed(rack)), rack)
+  if first != rack {
+    looks_alike = appearance(row.printed(first)) == appearance(row.printed(rack))
+    return if looks_alike { :look_alike } else { :rack_case }
+  }
+
   earlier = try @servers.put((rack, appearance(row.printed(server))), server)
   if earlier == server { :repeated_server } else { :look_alike }
 }

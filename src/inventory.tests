@@ -72,7 +72,8 @@ test "a damaged file is read or refused, without a panic" (position: u16, byte: 
 }
 
 // A line of a generated file. There are few names, so that racks interleave and share server names.
-data Listed { rack: Name, server: Name, milliamps: Milliamps, phase: Phase, is_fixed: Bool }
+data Listed { rack: RackName, server: Name, milliamps: Milliamps, phase: Phase, is_fixed: Bool }
+type RackName = Name where it != :plain  // It can't be in a file with its capital.
 type Milliamps = Int where 0 <= it <= 1_000_000_000
 type Listing = List<Listed> where it.size > 0
 
@@ -288,7 +289,8 @@ test "names are accepted just when a person could read them and tell them apart"
   as_servers = "{header}r1,{one},5,A,yes\nr1,{other},5,A,no"
   as_racks = "{header}{one},db,5,A,yes\n{other},db,5,A,no"
   file = each(as_servers, as_racks)
-  if first == second or first.is_empty() or second.is_empty() {
+  is_one_rack = file == as_racks and first.lower_ascii() == second.lower_ascii()
+  if first == second or is_one_rack or first.is_empty() or second.is_empty() {
     expect parse(file) fails Invalid { .. }
   } else {
     expect parse(file).sum(rack => rack.servers.size) == 2
