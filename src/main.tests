@@ -476,6 +476,23 @@ test "a row that starts over the rating is told why it has no back-out" with sce
     == "No back-out: undoing the work would put the breaker back over its rating.\n\n"
 }
 
+test "such a row still gets its work order" with scenarios {
+  with_row("r1,a-1,6,A,no\nr1,a-2,5,A,yes\nr1,a-3,4.5,B,yes", () => {
+    run = run_command("plan row.csv --rating 8 --balance-limit 2 --work-order --back-out")
+    expect run.exit_code == 0 and run.stdout.ends_with("""
+      Work order: do these steps in order.
+      Step 1, rack r1
+        move a-1 (6.000 A) from phase A to C
+        row then: A 5.000, B 4.500, C 6.000
+
+      No back-out: undoing the work would put the breaker back over its rating.
+
+      OK: with 1 move, the row is within both limits.
+
+      """)
+  })
+}
+
 test "for any file, --back-out changes nothing else" (seed: u64) with scenarios {
   var rng = random.new(seed)
   racks = electrician.awkward_row(edit rng)
@@ -496,6 +513,37 @@ test "a rack whose search fails stays as it is, and the rest are planned" with s
     expect run.exit_code == 0 and moves_in(run).size == 1
     expect run.stdout.starts_with("Rack r1: no moves, as its search failed\n")
     expect run.stdout.contains("Failed searches:\n  r1 {failure}\n\n")
+  })
+}
+
+test "a row isn't called hopeless when its search only timed out" with scenarios {
+  servers: [Str] = [
+    "1.466B 0.922C 2.461A 0.869A 0.581C 2.750B 0.741A 2.631B 1.633A 0.934B 1.378A 3.124B",
+    "1.613A 1.175B 1.686B 0.855B 3.251C 2.572A 1.228A 2.439B 0.865B 0.529B 2.844B 2.582A",
+    "2.195C 2.953B 2.265C 1.160A 1.749B 0.677A 0.689C 3.065B 2.625C 3.370B 1.094A 0.772C",
+    "1.330C 1.631A 1.957C 2.911B",
+  ]
+
+  with_row(lines_for([rack_of(servers.join(" "), "r1")]), () => {
+    Exec.register_once("/proc/self/exe", Script { steps: [:sleep(1s)] })
+    run = run_command("plan row.csv --rating 32 --balance-limit 5 --timeout 1ms")
+    expect run.exit_code == 1 and run.stdout == """
+      Rack r1: no moves, as its search failed
+        amps    phase A  phase B  phase C  spread
+        before   19.639   35.346   16.587  18.759
+        after    19.639   35.346   16.587  18.759
+
+      Row: rating 32.000 A, balance limit 5.000 A
+        amps    phase A  phase B  phase C  spread
+        before   19.639   35.346   16.587  18.759
+        after    19.639   35.346   16.587  18.759
+
+      Failed searches:
+        r1 timed out
+
+      NO PLAN: none was found, but a search failed, so another run may find one. Keep the current wiring.
+
+      """
   })
 }
 
