@@ -226,7 +226,9 @@ pub fn carry_out(
   if is_ok {
     page.expect_words("OK: with {count_text(moves)}, the row is within both limits.")
   } else {
-    expect page.next_after("NO PLAN: ") is not none and moves == 0
+    reason = page.next_after("NO PLAN: ") else panic("there's a verdict")
+    expect moves == 0
+    expect reason.starts_with("none was found, but a search failed, ") == not none_failed
   }
 
   expect page.at == page.lines.size

@@ -237,6 +237,8 @@ fn verdict_line(verdict: Verdict, count: Int) -> Text {
     result.starts_with("NO PLAN:")
   }
 
+  claim result.starts_with("NO PLAN: no allowed wiring") == (verdict is :impossible)
+
   match verdict {
     :within_limits => "OK: with {count_of(count)}, the row is within both limits."
     :impossible => "NO PLAN: no allowed wiring meets both limits. Keep the current wiring."

@@ -1,3 +1,4 @@
+import exec
 import random
 import ./electrician
 import ./protocol
@@ -55,6 +56,24 @@ test "giving up is told apart from ruling every wiring out" {
   expect verdict_line(:gave_up, 0)
     == "NO PLAN: there are too many wirings to try them all, and none that was tried meets both "
       + "limits. Keep the current wiring."
+}
+
+test "with no plan, a search that failed in any way is the reason given" {
+  (status, output): (exec.ExitStatus, Str) = each(
+    (:timed_out, ""),
+    (:exited(1), ""),
+    (:killed(9), ""),
+    (:not_runnable, ""),
+    (:exited(0), "?"),
+  )
+  searches = [
+    proposing(rack_of("30A"), ["B"]),
+    Searched(rack_of(each("1A", "1A!")), status, output),
+  ]
+  plan = Plan { verdict: each(:impossible, :gave_up), racks: searches.map(search => search.rack) }
+  expect Report(searches, plan, breaker, has_work_order: each(false, true)).text().lines().last()
+    == "NO PLAN: none was found, but a search failed, so another run may find one. Keep the "
+      + "current wiring."
 }
 
 test "a name can't forge a line of the report" {

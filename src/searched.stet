@@ -43,6 +43,10 @@ pub spec fn movable_in(searches: [Searched]) -> Int {
   })
 }
 
+pub spec fn any_failed(searches: [Searched]) -> Bool {
+  any search in searches { search.outcome is not :proposed(_) }
+}
+
 // What the README calls an allowed wiring, for one rack.
 pub spec fn Searched.allows(self, after: Rack) -> Bool {
   row.keeps_servers(@rack, after)
