@@ -12,7 +12,7 @@
 6. A rack whose search timed out, crashed or returned a malformed plan stays as it is.
 7. No server's line in my file is left out without a word, and making the report's moves gives the loads that it prints.
 8. If the moves could push a phase over the rating on the way, I'm warned, or else given a work order.
-9. I'm told that no allowed wiring meets the limits only when none does.
+9. I'm told that no allowed wiring meets the limits only when none does, and no search failed.
 10. No plan loads a rack's heaviest phase more than it's loaded now.
 11. A row that already meets both limits gets no moves.
 12. Every step of a work order is safe, when the steps are done in order. A back-out is a work order too.
@@ -44,7 +44,7 @@
 - If every rack's first plan fits together, all are kept. Otherwise the merge drops the moves of as few racks as it can, using fallbacks where they help, then takes the fewest moves, and then the smallest spread. It does that when either limit would be broken, and not just the rating.
 - Short of the last resort, a rack gets one of its plans whole, or no moves. The last resort isn't tried if a choice of those fits, even if it would take fewer moves.
 - With too many combinations to try, the merge follows the most promising. Its plan may then not be the cheapest, and if it finds none, the last resort is tried.
-- A row with more than 12 servers that may move is told that no allowed wiring meets the limits just when none would even if each server's draw could be split among the phases.
+- If no search failed, a row with more than 12 servers that may move is told that no allowed wiring meets the limits just when none would even if each server's draw could be split among the phases.
 
 **The work order**
 - A phase that starts over the rating may stay over it for some steps. Nothing is put on it until there's room, not even a server that draws nothing.

@@ -54,10 +54,11 @@ A wiring is *allowed* when:
 
 The last resort may take any allowed wiring, even one that widens a rack's spread, or that the rack's search didn't propose. Its answer is exact for a row with **up to 12 servers that may move**. Such a row gets a plan whenever an allowed wiring meets both limits, with the fewest moves, and of those the smallest row spread. A larger row gets the best found in a fixed amount of work, which takes a second or two, so its report is repeatable too. That may have some moves to spare, and may miss a wiring that only just meets the limits.
 
-The first of these lines is printed only when it's certain. Only a larger row can get the second.
+The first of these lines is printed only when it's certain. Only a larger row can get the second. If any search failed, for any reason, the third takes their place: mend the cause, or raise `--timeout`, and run it again.
 
     NO PLAN: no allowed wiring meets both limits. Keep the current wiring.
     NO PLAN: there are too many wirings to try them all, and none that was tried meets both limits. Keep the current wiring.
+    NO PLAN: none was found, but a search failed, so another run may find one. Keep the current wiring.
 
 ## A work order
 With `--work-order`, the report has one list, for an electrician to follow from the top. It takes the CAUTION's place, and a rack's section has only its count of moves and its loads. Each step gives the row's loads, to check against a meter. With no moves, or NO PLAN, there's no work order.
@@ -129,7 +130,8 @@ With no moves, or NO PLAN, there's neither. The option changes nothing else in t
 *The verdict*
 - A row that already meets both limits gets an OK, and no move is listed.
 - If the verdict is NO PLAN, no move is listed, and the current wiring really does break a limit.
-- The program concludes that no allowed wiring meets both limits only when none does. A rack whose search failed counts as fixed here, so another run may still find a plan.
+- It says that no allowed wiring meets both limits only when none does, and no search failed.
+- With no plan, it puts that down to a failed search just when there was one.
 - With up to 12 servers that may move, there's a plan whenever an allowed wiring meets both limits.
 - It exits with 0 just when it has printed an OK, and with 1 just when it has printed a NO PLAN.
 
@@ -145,6 +147,6 @@ A work order's steps are then rehearsed in order, in exact arithmetic. Each has 
 - That a work order has the best plan, the rack-by-rack order when that's safe, and short waits. Small rows are compared with brute force over every wiring and every order of steps, and larger ones over every single move. A script checks that rows of 200 and 360 servers get the fewest moves, and that one of 8,000 comes within a tenth of that.
 - That `--back-out` changes neither the plan nor its work order. Generated rows, and two large ones, are run with and without it.
 - That a search leaves no rack worse off. A row of just one small rack gets a plan if any wiring meets the limits and leaves it no worse off.
-- Laying out the tables, the words after a rack's name, the list of failed searches, the verdict's words after OK or NO PLAN (so which of the two NO PLAN lines is printed), and the lines of a CAUTION, a work order or a back-out, with their order and their numbers. On generated rows, a separate reader carries out the printed report, and checks its moves, loads, counts, timeouts, caution or steps, and verdict. It backs out from every step. Scripts check the moves, steps and loads for rows of up to 2,000 racks.
+- Laying out the tables, the words after a rack's name, the list of failed searches, the verdict's words after `OK`, `NO PLAN` or `NO PLAN: no allowed wiring`, and the lines of a CAUTION, a work order or a back-out, with their order and their numbers. On generated rows, a separate reader carries out the printed report, and checks its moves, loads, counts, timeouts, caution or steps, and verdict. It backs out from every step. Scripts check the moves, steps and loads for rows of up to 2,000 racks.
 
 The proofs are about runs that get as far as a report. They don't rule out a crash or a hang.

@@ -1,7 +1,7 @@
 // The report for the electrician: each rack's moves and loads, then the row's, then the verdict.
 import unicode
 import ./limits { Limits }
-import ./merge { Plan, Verdict }
+import ./merge { Plan }
 import ./moves { Move }
 import ./partway { Overload }
 import ./row { Amps, Rack, Reading }
@@ -18,6 +18,10 @@ pub data Report {
   guidance: Guidance,
   verdict: Verdict,
 }
+
+// The merge's verdict takes a failed rack as fixed. Another run may move its servers, so the report
+// has a verdict of its own for that.
+pub type Verdict = within_limits | impossible | gave_up | search_failed
 
 // How to get through the work safely. A work order is then the only list of moves that's printed.
 pub type Guidance = caution(List<Overload>) | work_order(List<Entry>, BackOut?)
@@ -67,7 +71,7 @@ pub fn Report.new(
   has_work_order: Bool = false,
   has_back_out: Bool = false,
 ) -> Report {
-  claim result.verdict == plan.verdict and result.limits == breaker
+  claim result.verdict == verdict_for(plan, searches) and result.limits == breaker
   claim (result.guidance is :work_order(_, _)) == has_work_order
   claim (result.guidance is :work_order(_, some(_))) == (has_work_order and has_back_out)
   claim if row.has_distinct_names(searches.map(search => search.rack))
@@ -90,7 +94,16 @@ pub fn Report.new(
     } else {
       :caution(partway.overloads(current, plan.racks, breaker.rating))
     },
-    verdict: plan.verdict,
+    verdict: verdict_for(plan, searches),
+  }
+}
+
+fn verdict_for(plan: Plan, searches: [Searched]) -> Verdict {
+  match plan.verdict {
+    :within_limits => :within_limits
+    _ if searches.any(search => search.outcome is not :proposed(_)) => :search_failed
+    :impossible => :impossible
+    :gave_up => :gave_up
   }
 }
 
@@ -245,5 +258,8 @@ fn verdict_line(verdict: Verdict, count: Int) -> Text {
     :gave_up =>
       "NO PLAN: there are too many wirings to try them all, and none that was tried meets both "
         + "limits. Keep the current wiring."
+    :search_failed =>
+      "NO PLAN: none was found, but a search failed, so another run may find one. Keep the "
+        + "current wiring."
   }
 }
