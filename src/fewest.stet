@@ -6,7 +6,7 @@ import ./load { Load }
 import ./merge { Plan }
 import ./move_sets
 import ./ranking { Ranking }
-import ./row { Phase, Rack }
+import ./row { Rack }
 import ./searched { Searched }
 import ./steps { Change }
 import ./trim
@@ -40,7 +40,7 @@ pub fn improve(
   }
 
   changes = best_changes(merged, searches, breaker, budget) else return merged
-  racks = last_resort.rewire_row(searches, phases_after(searches, changes))
+  racks = last_resort.rewire_row(searches, steps.phases_after(searches, changes))
   if not breaker.are_met_by(racks) { panic("the plan breaks a limit") }
   if merged.verdict is :within_limits
       and move_count(searches, racks) > move_count(searches, merged.racks) {
@@ -65,19 +65,6 @@ fn best_changes(merged: Plan, searches: [Searched], breaker: Limits, budget: Int
   }
 
   best.best_changes()
-}
-
-// A phase for each server that may move, in the row's order.
-fn phases_after(searches: [Searched], changes: [Change]) -> List<Phase> {
-  var servers = searches.map(search => search.rack.servers)
-  for change in changes { servers[change.rack][change.server].phase = change.to }
-
-  var phases = List<Phase>()
-  for at, search in searches {
-    phases.extend(servers[at].filter(server => search.may_move(server)).map(server => server.phase))
-  }
-
-  phases
 }
 
 fn move_count(searches: [Searched], racks: [Rack]) -> Int {

@@ -1,7 +1,7 @@
 import random
 import ./jobs { Job, loads_of }
 import ./protocol
-import ./row { Amps, Reading, Server }
+import ./row { Amps, Phase, Reading, Server }
 import ./samples { every_wiring, peak, rack_of, spread }
 
 // A search that proposes no moves, so that its plans are no help.

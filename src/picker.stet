@@ -5,6 +5,7 @@
 // This is a subset-sum problem, so too many may still be left, and then the most promising go on.
 import ./limits { Limits }
 import ./load { Load }
+import ./reach { Reach }
 
 // How many combinations are remembered over all the racks, which bounds the time and the memory.
 pub const default_budget = 1_000_000
@@ -21,9 +22,6 @@ pub type Choices = List<Choice> where it.size > 0
 // is the combination in the previous round that this one extends by `choice`.
 data Combination { load: Load, cost: Cost, parent: Size, choice: Size }
 
-// The most that some racks can lower each phase, and lower and raise each gap between phases.
-data Reach { lowest: Load = Load {}, lowest_gaps: Load = Load {}, highest_gaps: Load = Load {} }
-
 // Returns the position of each rack's choice, or none if no combination that was tried fits.
 pub fn pick(racks: [Choices], limits: Limits, budget: Int = default_budget) -> List<Size>? {
   var start = Load {}
@@ -34,7 +32,7 @@ pub fn pick(racks: [Choices], limits: Limits, budget: Int = default_budget) -> L
   // The racks that can change the most go first, which leaves the fine adjustments for last.
   order =
     List.filled_by(racks.size, at => at).sorted_by(at => reach_of(racks[at]).lowest.lightest())
-  reaches = reaches_after(order.map(at => reach_of(racks[at])))
+  reaches = reach.after_each(order.map(at => reach_of(racks[at])))
   width = budget.ceil_div(racks.size)
 
   var rounds: List<List<Combination>> = [
@@ -59,52 +57,24 @@ fn excess(row: Load, limits: Limits) -> F64 {
 }
 
 fn reach_of(choices: Choices) -> Reach {
-  var reach = Reach {}
-  for choice in choices {
-    change = choice.load - choices[0].load
-    reach.lowest = reach.lowest.lower_of(change)
-    reach.lowest_gaps = reach.lowest_gaps.lower_of(change.gaps())
-    reach.highest_gaps = reach.highest_gaps.higher_of(change.gaps())
-  }
-
-  reach
-}
-
-// For each rack, the combined reach of those that follow it.
-fn reaches_after(racks: [Reach]) -> List<Reach> {
-  var after = List.filled(racks.size, Reach {})
-  for at in reverse 1..racks.size {
-    after[at - 1] = Reach {
-      lowest: after[at].lowest + racks[at].lowest,
-      lowest_gaps: after[at].lowest_gaps + racks[at].lowest_gaps,
-      highest_gaps: after[at].highest_gaps + racks[at].highest_gaps,
-    }
-  }
-
-  after
-}
-
-// False only if nothing within this reach can bring the row's load within the limits.
-fn Reach.may_rescue(self, row: Load, limits: Limits) -> Bool {
-  balance = load.milliamps(limits.balance)
-  (row + @lowest).heaviest() <= load.milliamps(limits.rating)
-    and (row.gaps() + @lowest_gaps).heaviest() <= balance
-    and (row.gaps() + @highest_gaps).lightest() >= -balance
+  Reach.of(choices.map(choice => choice.load - choices[0].load))
 }
 
 // Tries each of a rack's choices in each combination, and keeps the cheapest way to each load.
 fn extend(
   earlier: [Combination],
   choices: Choices,
-  reach: Reach,
+  rest: Reach,
   limits: Limits,
 ) -> List<Combination> {
+  (rating, balance) = (load.milliamps(limits.rating), load.milliamps(limits.balance))
+
   // The row's total never changes, so two phases are enough to tell loads apart.
   var cheapest = Map<(u64, u64), Combination>()
   for parent, before in earlier {
     for position, choice in choices {
       row = before.load - choices[0].load + choice.load
-      if not reach.may_rescue(row, limits) { continue }
+      if not rest.may_rescue(row, rating, balance) { continue }
 
       cost = Cost {
         dropped_racks: before.cost.dropped_racks + choice.cost.dropped_racks,

@@ -39,6 +39,19 @@ pub fn changes_between(before: [Rack], after: [Rack]) -> List<Change> {
   changes
 }
 
+// A phase for each server that may move, in the row's order, once the changes are made.
+pub fn phases_after(searches: [Searched], changes: [Change]) -> List<Phase> {
+  var servers = searches.map(search => search.rack.servers)
+  for change in changes { servers[change.rack][change.server].phase = change.to }
+
+  var phases = List<Phase>()
+  for at, search in searches {
+    phases.extend(servers[at].filter(server => search.may_move(server)).map(server => server.phase))
+  }
+
+  phases
+}
+
 // A server that may move, and the phase that it's on before the work.
 pub data Movable { rack: Size, server: Size, draw: Reading, home: Phase }
 
