@@ -138,6 +138,32 @@ test "twelve movable servers get the fewest moves that offset a fixed rack" with
     """
 }
 
+// Neither move helps alone: the large server only fits on B once all the small ones have left.
+test "a large server may trade places with a whole phase of small ones" with scenarios {
+  set_time_limit(120s)
+  webs = each("1B ".repeat(16), "0.6B 0.75B 0.9B 0.97B 1.04B 1.1B 1.23B 1.4B ".repeat(2))
+  racks = [rack_of("16A 8C! {webs}", "r1"), rack_of("8A!", "store")]
+  has_work_order = each(false, true)
+  with_row(lines_for(racks), () => {
+    option = if has_work_order { " --work-order" } else { "" }
+    run = run_command("plan row.csv --rating 20 --balance-limit 10{option}")
+    _ = electrician.carry_out(run.stdout, racks, 20_000, 10_000, has_work_order)
+    expect run.exit_code == 0
+    expect run.stdout.ends_with("\nOK: with 17 moves, the row is within both limits.\n")
+  })
+}
+
+test "that's found even when it's the only wiring that fits" with scenarios {
+  set_time_limit(120s)
+  racks = [rack_of("16A 15.5C! " + "1B ".repeat(13), "r1"), rack_of("8A!", "store")]
+  webs = List.filled_by(13, at => "  move s{at + 3} (1.000 A) from phase B to A\n")
+  expect outline_for(racks, 23, 10)
+    == "Rack r1: 14 moves (a fallback plan, to suit the row)\n"
+      + "  move s1 (16.000 A) from phase A to B\n"
+      + webs.join("")
+      + "Rack store: no moves\nOK: with 14 moves, the row is within both limits."
+}
+
 test "a row that already meets both limits gets no moves, however uneven its racks" with scenarios {
   servers = "r1,a-1,3,A,no\nr1,a-2,4,A,no\nr2,b-1,3,B,no\nr2,b-2,3,B,no\n"
   with_row(servers + "r3,c-1,2,C,no\nr3,c-2,3,C,no", () => {
