@@ -52,7 +52,9 @@ A wiring is *allowed* when:
 - fixed servers stay where they are, and so does every server of a rack whose search failed; and
 - no rack's heaviest phase carries more than that rack's heaviest phase does now. Equal is allowed, and it may be a different phase.
 
-The last resort may take any allowed wiring, even one that widens a rack's spread, or that the rack's search didn't propose. Its answer is exact for a row with **up to 12 servers that may move**. Such a row gets a plan whenever an allowed wiring meets both limits, with the fewest moves, and of those the smallest row spread. A larger row gets the best found in a fixed amount of work, which takes a second or two, so its report is repeatable too. That may have some moves to spare, and may miss a wiring that only just meets the limits.
+The last resort may take any allowed wiring, even one that widens a rack's spread, or that the rack's search didn't propose. Its answer is exact for a row with **up to 12 servers that may move**. Such a row gets a plan whenever an allowed wiring meets both limits, with the fewest moves, and of those the smallest row spread. A larger row gets the best found in a fixed amount of work, which takes two or three seconds, so its report is repeatable too. That includes plans in which many moves only help together, as when one large server trades places with a whole phase of small ones.
+
+A larger row's plan may have moves to spare, and **a wiring that fits can still be missed**. When there are too many loads to keep track of, nearby ones count as the same, and the more servers and the more different draws there are, the coarser that gets. So a miss is likeliest when the wiring only just meets the limits, or only just keeps a rack within its heaviest phase, even if the row has room to spare. No margin is sure to be enough.
 
 The first of these lines is printed only when it's certain. Only a larger row can get the second. If any search failed, for any reason, the third takes their place: mend the cause, or raise `--timeout`, and run it again.
 
@@ -143,7 +145,7 @@ A work order's steps are then rehearsed in order, in exact arithmetic. Each has 
 - Reading the options, splitting a line into cells, and reading its names, draw, phase and fixed mark. Generated files check that a valid file is accepted, that each server is just as its line says, that a quote left open is refused at its own line, and that names which differ only invisibly are refused, as are racks' names which differ only in case. Every letter that has a case is tried.
 - Running and timing the processes, sending each its rack, telling whose output and exit status is whose, and the log. Scripts time out and kill real searches.
 - That the racks' own plans are used when some choice of them fits, and that it's the best choice. That the last resort gives a small row the fewest moves, and then the smallest spread. The searches, the merge and the last resort are compared with brute force on small inputs.
-- That the last resort finds a plan for a larger row. A script checks that it finds the fewest moves for three rows of 200 servers, and a plan for one of 8,000. It can still miss a plan that has room to spare, as REVIEWS.md shows.
+- That the last resort finds a plan for a larger row. A script checks that it finds the fewest moves for three rows of 200 servers, and a plan for one of 8,000. Generated rows of full racks, built around a wiring that fits with half an amp to spare, have to get a plan.
 - That a work order has the best plan, the rack-by-rack order when that's safe, and short waits. Small rows are compared with brute force over every wiring and every order of steps, and larger ones over every single move. A script checks that rows of 200 and 360 servers get the fewest moves, and that one of 8,000 comes within a tenth of that.
 - That `--back-out` changes neither the plan nor its work order. Generated rows, and two large ones, are run with and without it.
 - That a search leaves no rack worse off. A row of just one small rack gets a plan if any wiring meets the limits and leaves it no worse off.

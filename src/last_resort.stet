@@ -5,6 +5,8 @@ import ./exhaustive
 import ./limits { Limits }
 import ./row { Phase, Rack }
 import ./searched { Searched }
+import ./steps
+import ./sweep
 
 // A row is searched in full if no more of its servers than this may move.
 pub const max_exact = 12
@@ -22,10 +24,16 @@ pub fn find(searches: [Searched], breaker: Limits) -> Answer {
   phases = if searches.sum(search => search.movable_count()) <= max_exact {
     exhaustive.best_phases(searches, breaker) else return :impossible
   } else {
-    anneal.best_phases(searches, breaker) else return :gave_up
+    large_row_phases(searches, breaker) else return :gave_up
   }
 
   :found(rewire_row(searches, phases))
+}
+
+// Annealing is the better at meeting a limit to the milliamp, and the sweep at rearranging a rack.
+fn large_row_phases(searches: [Searched], breaker: Limits) -> List<Phase>? {
+  anneal.best_phases(searches, breaker)
+    else steps.phases_after(searches, try sweep.best_changes(searches, breaker))
 }
 
 // `phases` has a phase for each server that may move, in the row's order.
