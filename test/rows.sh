@@ -100,3 +100,10 @@ check_plan() {
       if (spread("row") > limit * 1000) refuse("the row is out of balance")
     }' row.csv steps tables
 }
+
+# check_work_order RACKS RATING BALANCE_LIMIT MOST_MOVES
+check_work_order() {
+  check_plan "$1" "$2" "$3" may_widen --work-order
+  moves=$(grep -c -e '^  move' -e '^  plug' steps)
+  [ "$moves" -le "$4" ] || { echo "$moves moves, where $4 would do"; exit 1; }
+}

@@ -3,13 +3,6 @@
 set -eu
 . "$(dirname "$0")/rows.sh"
 
-# check_work_order RACKS RATING BALANCE_LIMIT MOST_MOVES
-check_work_order() {
-  check_plan "$1" "$2" "$3" may_widen --work-order
-  moves=$(grep -c -e '^  move' -e '^  plug' steps)
-  [ "$moves" -le "$4" ] || { echo "$moves moves, where $4 would do"; exit 1; }
-}
-
 # Twelve racks of thirty get the fewest moves, as worked out apart, and the same on every run.
 plain_row 12 30
 check_work_order 12 320 0.5 33
