@@ -191,3 +191,65 @@ test "trimming a wasteful plan comes to as few moves as trying every set" {
   trim.improve(edit best, steps.worth_moving(searches), breaker, 1_000_000)
   expect best.best_changes().map(changes => changes.size) == fewest
 }
+
+// A rack of thirty servers in two close sizes. It's uneven, but has no room for any single move.
+fn full_rack(edit rng: random.Rng) -> Rack {
+  loop {
+    smaller = 500 * rng.between(4, 9)
+    servers = List.filled_by(30, at => Server {
+      name: "s{at}",
+      draw: Reading(Amps.units(smaller + 500 * rng.below(2))),
+      phase: Phase.all[at % 3],
+      is_fixed: false,
+    })
+
+    rack = Rack { name: "r", servers }
+    if 1000 <= spread(loads_of([rack])) < smaller { return rack }
+  }
+}
+
+// The fewest moves that give each set of loads.
+type Reached = Map<(Int, Int, Int), Int>
+
+fn combined(firsts: Reached, seconds: Reached) -> Reached {
+  var both = Map<(Int, Int, Int), Int>()
+  for (a, b, c), moves in firsts {
+    for (x, y, z), more in seconds {
+      edit fewest = both.get_or_insert((a + x, b + y, c + z), moves + more)
+      fewest = min(fewest, moves + more)
+    }
+  }
+
+  both
+}
+
+// What the allowed wirings of a row of these racks give. Nothing is rounded or left out.
+fn reached_by(rack: Rack, count: Int) -> Reached {
+  var one: Reached = Map.of_pairs([((0, 0, 0), 0)]), all = copy one
+  for server in rack.servers {
+    draw = server.draw.units
+    loads = [(draw, 0, 0), (0, draw, 0), (0, 0, draw)]
+    one = combined(one, Map.of(Phase.all, to => (loads[Int(to)], Int(to != server.phase))))
+  }
+
+  one.retain((loads, _) => peak([loads.0, loads.1, loads.2]) <= peak(loads_of([rack])))
+  for _ in 0..count { all = combined(all, one) }
+  all
+}
+
+test "twelve like racks that have little room get at most two moves more than the fewest" {
+  set_time_limit(120s)
+  var rng = random.new(u64(each(0..12)))
+  rack = full_rack(edit rng)
+  searches = List.filled(12, idle(rack))
+
+  // The limit is between the row's spread and the smallest that it could have.
+  ends = reached_by(rack, 12).map((loads, moves) => (spread([loads.0, loads.1, loads.2]), moves))
+  (least, _) = ends.min() else panic("it may stay as it is")
+  balance = least + (12 * spread(loads_of([rack])) - least) * rng.between(1, 6) / 10
+  breaker = Limits { rating: 1000, balance: Reading(Amps.units(balance)) }
+  fewest = ends.filter(end => end.0 <= balance).map(end => end.1).min() else panic("the least fits")
+
+  plan = improve(merge.merge(searches, breaker), searches, breaker, budget: default_budget / 10)
+  expect plan.verdict == :within_limits and moves_in(searches, plan.racks) <= fewest + 2
+}
