@@ -81,7 +81,7 @@ With `--work-order`, the report has one list, for an electrician to follow from 
 
 Every step is *safe*: the phase that it puts a server on then carries at most the rating in the row, and in that rack at most what the rack's heaviest phase carried before the work began. The balance limit applies only to the finished wiring. Where there's no room for a move, as in a swap, the server *waits*: one step unplugs it, and a later one plugs it in. That counts as one move.
 
-The searches still run, and a failed rack stays as it is. But the plan may be any allowed wiring that meets both limits, even if the racks' own plans fit. It has the fewest moves, then the fewest servers that wait, then the smallest row spread, and then the least draw waiting. That's exact for **up to 12 servers that may move**. A larger row gets the best found in a fixed amount of work, which adds two or three seconds, and a single move whenever one would do. A row of thousands of servers may get many moves to spare. A row that gets a plan without the option always gets one with it, in no more moves.
+The searches still run, and a failed rack stays as it is. But the plan may be any allowed wiring that meets both limits, even if the racks' own plans fit. It has the fewest moves, then the fewest servers that wait, then the smallest row spread, and then the least draw waiting. That's exact for **up to 12 servers that may move**. A larger row gets the best found in a fixed amount of work, which adds two or three seconds, and a single move whenever one would do. Twelve racks of thirty usually get the fewest moves, or one or two more, but that isn't sure, and the report doesn't say when there are moves to spare. They're likeliest in racks that have little room and many different draws, or under a very tight limit, and a row of thousands of servers may get many. More servers may wait than need to, as well. A row that gets a plan without the option always gets one with it, in no more moves.
 
 The steps go rack by rack if that's safe. Otherwise they're reordered, with a waiting server unplugged late and plugged in early. The same input gives the same work order, unless a search fails.
 
@@ -146,7 +146,7 @@ A work order's steps are then rehearsed in order, in exact arithmetic. Each has 
 - Running and timing the processes, sending each its rack, telling whose output and exit status is whose, and the log. Scripts time out and kill real searches.
 - That the racks' own plans are used when some choice of them fits, and that it's the best choice. That the last resort gives a small row the fewest moves, and then the smallest spread. The searches, the merge and the last resort are compared with brute force on small inputs.
 - That the last resort finds a plan for a larger row. A script checks that it finds the fewest moves for three rows of 200 servers, and a plan for one of 8,000. Generated rows of full racks, built around a wiring that fits with half an amp to spare, have to get a plan.
-- That a work order has the best plan, the rack-by-rack order when that's safe, and short waits. Small rows are compared with brute force over every wiring and every order of steps, and larger ones over every single move. A script checks that rows of 200 and 360 servers get the fewest moves, and that one of 8,000 comes within a tenth of that.
+- That a work order has the best plan, the rack-by-rack order when that's safe, and short waits. Small rows are compared with brute force over every wiring and every order of steps, and larger ones over every single move. A script checks that rows of 200 and 360 servers get the fewest moves, and that one of 8,000 comes within a tenth of that. Generated rows of twelve like racks with little room have to come within two moves of an exact count.
 - That `--back-out` changes neither the plan nor its work order. Generated rows, and two large ones, are run with and without it.
 - That a search leaves no rack worse off. A row of just one small rack gets a plan if any wiring meets the limits and leaves it no worse off.
 - Laying out the tables, the words after a rack's name, the list of failed searches, the verdict's words after `OK`, `NO PLAN` or `NO PLAN: no allowed wiring`, and the lines of a CAUTION, a work order or a back-out, with their order and their numbers. On generated rows, a separate reader carries out the printed report, and checks its moves, loads, counts, timeouts, caution or steps, and verdict. It backs out from every step. Scripts check the moves, steps and loads for rows of up to 2,000 racks.

@@ -9,10 +9,11 @@ import ./ranking { Ranking }
 import ./row { Rack }
 import ./searched { Searched }
 import ./steps { Change }
+import ./sweep
 import ./trim
 
-// How much work the meters may do for a large row. It's a count and not a time, so that a row gets
-// the same plan on every run.
+// How much work the searches may do for a large row. It's a count and not a time, so that a row
+// gets the same plan on every run.
 const default_budget = 80_000_000
 
 // Returns the best plan that's found, with the merged one as the plan to beat.
@@ -54,17 +55,34 @@ fn best_changes(merged: Plan, searches: [Searched], breaker: Limits, budget: Int
   current = searches.map(search => search.rack)
   var best = Ranking(current, breaker)
   if merged.verdict is :within_limits {
-    var after = Load {}
-    for rack in merged.racks { after += Load.of_rack(rack) }
-    best.offer(steps.changes_between(current, merged.racks), after.spread())
+    changes = steps.changes_between(current, merged.racks)
+    best.offer(changes, spread_after(current, changes))
   }
 
   servers = steps.worth_moving(searches)
-  if not move_sets.offer_smallest(edit best, servers, breaker, budget / 4) {
-    trim.improve(edit best, servers, breaker, budget - budget / 4)
+  if move_sets.offer_smallest(edit best, servers, breaker, budget / 4) {
+    return best.best_changes()
   }
 
+  // With no plan to beat, the last resort has already swept the row in vain.
+  trim.improve(edit best, servers, breaker, budget - budget / 4)
+  trimmed = try best.best_changes()
+  swept = sweep.best_changes(searches, breaker, trimmed.size - 1, budget / 6) else return trimmed
+
+  // The sweep doesn't look at waits, so its plan is trimmed too.
+  best.offer(swept, spread_after(current, swept))
+  trim.improve(edit best, servers, breaker, budget / 4)
   best.best_changes()
+}
+
+fn spread_after(racks: [Rack], changes: [Change]) -> F64 {
+  var after = Load {}
+  for rack in racks { after += Load.of_rack(rack) }
+  for change in changes {
+    after += Load.on(change.to, change.draw) - Load.on(change.from, change.draw)
+  }
+
+  after.spread()
 }
 
 fn move_count(searches: [Searched], racks: [Rack]) -> Int {
