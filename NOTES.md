@@ -1,7 +1,7 @@
 # Notes
 
 ## Open questions about the spec
-- **Should a row that starts over the rating get a back-out?** The ticket for `--back-out` expects the old spread to come back, but says nothing of an old overload. Undoing the work on such a row has to put a server on a phase that then carries more than the rating, and a back-out is a work order, so that would break rule 12. For now the rule is kept: such a row gets its plan and its work order, and a line that says why there's no back-out. If you want those steps anyway, say under a warning, rule 12 needs an exception.
+None.
 
 ## Rules that must always hold
 1. A plan never puts more on a phase of the row's breaker than its rating.
@@ -11,7 +11,7 @@
 5. A server that I marked fixed never moves.
 6. A rack whose search timed out, crashed or returned a malformed plan stays as it is.
 7. No server's line in my file is left out without a word, and making the report's moves gives the loads that it prints.
-8. If the moves could push a phase over the rating on the way, I'm warned, or else given a work order.
+8. If the moves could push a phase of the row over the rating on the way, I'm warned, or else given a work order.
 9. I'm told that no allowed wiring meets the limits only when none does, and no search failed.
 10. No plan loads a rack's heaviest phase more than it's loaded now.
 11. A row that already meets both limits gets no moves.

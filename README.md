@@ -45,6 +45,8 @@ The report has each rack's moves and loads, and then the row's loads, the search
 
 The limits hold once all the moves are made. Without `--work-order`, the list isn't put in an order that keeps to them along the way. So if some of the moves, made before the rest, could push a phase over the rating, a CAUTION above the verdict says so. It's then safe to take every listed server off its old phase first, and only then put them on their new ones.
 
+The CAUTION covers only the row's breaker. A rack's own phase can carry more partway through the moves than its heaviest does now, with no warning. So **if your racks have breakers of their own, use `--work-order`**, whose steps keep each rack within its present heaviest load.
+
 It exits with 0 if the plan meets both limits, even if some searches failed, with 1 if there's no plan, with 2 for a wrong file or option, and with 3 if the report couldn't be written.
 
 ## When there's no plan

@@ -1,5 +1,7 @@
 # Reviews
 
+Both bugs below have since been fixed, and the owner has decided each of the gaps. README.md says what holds now.
+
 ## 2027-01-07, a second look
 The code is the same as in the review below, so its bug and its gaps still stand. One more bug was found. No printed step was found to be unsafe or wrong.
 
