@@ -64,8 +64,9 @@ fn best_changes(merged: Plan, searches: [Searched], breaker: Limits, budget: Int
     return best.best_changes()
   }
 
-  // With no plan to beat, the last resort has already swept the row in vain.
   trim.improve(edit best, servers, breaker, budget - budget / 4)
+
+  // If there's still no plan, the last resort has already swept the row in vain.
   trimmed = try best.best_changes()
   swept = sweep.best_changes(searches, breaker, trimmed.size - 1, budget / 6) else return trimmed
 

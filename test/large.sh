@@ -37,7 +37,9 @@ awk 'BEGIN {
   print "rack,server,amps,phase,fixed"
   for (r = 0; r < 30; r++) {
     printf "r%d,gpu,16,A,no\nr%d,db,8,C,yes\nstore,array%d,8,A,yes\n", r, r, r
-    for (s = 0; s < 16; s++) printf "r%d,web%d,%.3f,B,no\n", r, s, 0.7 + (r * 16 + s) * 37 % 600 / 1000
+    for (s = 0; s < 16; s++) {
+      printf "r%d,web%d,%.3f,B,no\n", r, s, 0.7 + (r * 16 + s) * 37 % 600 / 1000
+    }
   }
 }' > row.csv
 check_plan 31 500 30 may_widen
