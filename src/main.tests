@@ -43,6 +43,45 @@ test "like racks share their odd servers among the phases" with scenarios {
   })
 }
 
+test "an untidy file is planned, with its racks in the order that it names them" with scenarios {
+  lines: [Str] = [
+    "\u{feff}Fixed, Server ,Owner,PHASE,Amps,Rack",
+    "No,web,ops,a,3,r2",
+    "YES, web ,ops,A,1.25,r1",
+    "",
+    "yes,db,,A,3.000, r2",
+    "yes,db,ops,b,1.250,r1",
+    "yes,san,ops,c,3.0,r2",
+    "no,spare,ops,B,0,r1",
+  ]
+
+  with_file(lines.join("\n"), () => {
+    run = run_command("plan row.csv --rating 10 --balance-limit 2")
+    expect run.exit_code == 0 and run.stdout == """
+      Rack r2: 1 move
+        move web (3.000 A) from phase A to B
+        amps    phase A  phase B  phase C  spread
+        before    6.000    0.000    3.000   6.000
+        after     3.000    3.000    3.000   0.000
+
+      Rack r1: no moves
+        amps    phase A  phase B  phase C  spread
+        before    1.250    1.250    0.000   1.250
+        after     1.250    1.250    0.000   1.250
+
+      Row: rating 10.000 A, balance limit 2.000 A
+        amps    phase A  phase B  phase C  spread
+        before    7.250    1.250    3.000   6.000
+        after     4.250    4.250    3.000   1.250
+
+      Failed searches: none
+
+      OK: with 1 move, the row is within both limits.
+
+      """
+  })
+}
+
 test "a rack whose closest balance is over the rating gets a plan that isn't" with scenarios {
   // The closest balance is 25, 20 and 20 A, but 24, 23 and 18 A meets both limits.
   with_row([7, 8, 9, 11, 12, 18].map(amps => "r1,s{amps},{amps},A,no").join("\n"), () => {
@@ -55,6 +94,29 @@ test "a row that can't meet the limits is left as it is" with scenarios {
     run = run_command("plan row.csv --rating 4.999 --balance-limit 20")
     expect run.exit_code == 1 and moves_in(run).is_empty()
     expect run.stdout.ends_with("meets both limits. Keep the current wiring.\n")
+  })
+}
+
+test "a row that has too many wirings to try isn't called hopeless" with scenarios {
+  set_time_limit(120s)
+  with_row(lines_for([rack_of("2A ".repeat(13) + "1A!", "r1")]), () => {
+    run = run_command("plan row.csv --rating 9 --balance-limit 9")
+    expect run.exit_code == 1 and run.stdout == """
+      Rack r1: no moves (9 proposed, but left out)
+        amps    phase A  phase B  phase C  spread
+        before   27.000    0.000    0.000  27.000
+        after    27.000    0.000    0.000  27.000
+
+      Row: rating 9.000 A, balance limit 9.000 A
+        amps    phase A  phase B  phase C  spread
+        before   27.000    0.000    0.000  27.000
+        after    27.000    0.000    0.000  27.000
+
+      Failed searches: none
+
+      NO PLAN: there are too many wirings to try them all, and none that was tried meets both limits. Keep the current wiring.
+
+      """
   })
 }
 
@@ -388,6 +450,33 @@ test "a work order takes the place of the racks' lists and the caution" with sce
   })
 }
 
+test "a work order has room for the largest draws, and replaces a tab in a name" with scenarios {
+  with_row("r1,big\tone,1000000,A,no\nr1,b,1000000,A,yes\nr1,c,1000000,C,yes", () => {
+    run = run_command("plan row.csv --rating 1000000 --balance-limit 0 --work-order")
+    expect run.exit_code == 0 and run.stdout == """
+      Rack r1: 1 move
+        amps        phase A      phase B      phase C       spread
+        before  2000000.000        0.000  1000000.000  2000000.000
+        after   1000000.000  1000000.000  1000000.000        0.000
+
+      Row: rating 1000000.000 A, balance limit 0.000 A
+        amps        phase A      phase B      phase C       spread
+        before  2000000.000        0.000  1000000.000  2000000.000
+        after   1000000.000  1000000.000  1000000.000        0.000
+
+      Failed searches: none
+
+      Work order: do these steps in order.
+      Step 1, rack r1
+        move big\u{fffd}one (1000000.000 A) from phase A to B
+        row then: A 1000000.000, B 1000000.000, C 1000000.000
+
+      OK: with 1 move, the row is within both limits.
+
+      """
+  })
+}
+
 test "a work order leaves a failed rack alone, though one move there would do" with scenarios {
   with_row("r1,a,4,A,no\nr1,b,4,B,yes\nr2,a,2,A,no\nr2,b,2,A,no", () => {
     command = "plan row.csv --rating 4 --balance-limit 0 --work-order"
@@ -542,7 +631,7 @@ test "a rack whose search fails stays as it is, and the rest are planned" with s
   })
 }
 
-test "a row isn't called hopeless when its search only timed out" with scenarios {
+fn forty_servers() -> Text {
   servers: [Str] = [
     "1.466B 0.922C 2.461A 0.869A 0.581C 2.750B 0.741A 2.631B 1.633A 0.934B 1.378A 3.124B",
     "1.613A 1.175B 1.686B 0.855B 3.251C 2.572A 1.228A 2.439B 0.865B 0.529B 2.844B 2.582A",
@@ -550,7 +639,11 @@ test "a row isn't called hopeless when its search only timed out" with scenarios
     "1.330C 1.631A 1.957C 2.911B",
   ]
 
-  with_row(lines_for([rack_of(servers.join(" "), "r1")]), () => {
+  lines_for([rack_of(servers.join(" "), "r1")])
+}
+
+test "a row isn't called hopeless when its search only timed out" with scenarios {
+  with_row(forty_servers(), () => {
     Exec.register_once("/proc/self/exe", Script { steps: [:sleep(1s)] })
     run = run_command("plan row.csv --rating 32 --balance-limit 5 --timeout 1ms")
     expect run.exit_code == 1 and run.stdout == """
@@ -568,6 +661,30 @@ test "a row isn't called hopeless when its search only timed out" with scenarios
         r1 timed out
 
       NO PLAN: none was found, but a search failed, so another run may find one. Keep the current wiring.
+
+      """
+  })
+}
+
+test "a row that's fine gets its OK even when its search timed out" with scenarios {
+  with_row(forty_servers(), () => {
+    Exec.register_once("/proc/self/exe", Script { steps: [:sleep(1s)] })
+    run = run_command("plan row.csv --rating 36 --balance-limit 19 --timeout 1ms")
+    expect run.exit_code == 0 and run.stdout == """
+      Rack r1: no moves, as its search failed
+        amps    phase A  phase B  phase C  spread
+        before   19.639   35.346   16.587  18.759
+        after    19.639   35.346   16.587  18.759
+
+      Row: rating 36.000 A, balance limit 19.000 A
+        amps    phase A  phase B  phase C  spread
+        before   19.639   35.346   16.587  18.759
+        after    19.639   35.346   16.587  18.759
+
+      Failed searches:
+        r1 timed out
+
+      OK: with no moves, the row is within both limits.
 
       """
   })
@@ -628,6 +745,64 @@ test "a file that's missing or wrong is refused" with scenarios {
       stderr: "rebalance: row.csv: line 2: phase has to be A, B or C\n",
     }
   })
+}
+
+fn expect_refused(file: Str, message: Str) {
+  with_file(file, () => {
+    expect run_command("plan row.csv --rating 16 --balance-limit 4")
+      == CommandResult { exit_code: 2, stderr: "rebalance: row.csv: {message}\n" }
+  })
+}
+
+test "a mistake in a server's line is refused in its own words" with scenarios {
+  (servers, message) = each(
+    ("", "line 1: there are no servers"),
+    ("r1,,3,A,no", "line 2: the rack and the server each need a name"),
+    ("r1,a,3,A,", "line 2: fixed has to be yes or no"),
+    (
+      "r1,a,3,A,no\n\nr1,b,2.0005,B,no",
+      "line 4: amps has to be a number from 0 to 1000000, with at most 3 decimal places",
+    ),
+    (
+      "r1,db,3,A,yes\nr2,db,3,B,no\nr1, db ,3,C,no",
+      "line 4: this rack already has a server of that name",
+    ),
+    (
+      "r1,db,3,A,yes\nr1,db\u{200b},3,A,no",
+      "line 3: a name differs from an earlier one only in ways that can't be seen",
+    ),
+  )
+  expect_refused("rack,server,amps,phase,fixed\n{servers}\n", message)
+}
+
+test "so is a mistake in the header" with scenarios {
+  expect_refused(
+    "rack,server,amps,phase\n",
+    "line 1: the first line has to name the columns rack, server, amps, phase and fixed",
+  )
+  expect_refused(
+    "rack,server,amps,phase,fixed,Rack\n",
+    `"two columns have the same name, on line 1"`,
+  )
+}
+
+test "a mistake in the CSV itself is refused in quotes, with its line last" with scenarios {
+  (servers, message) = each(
+    ("r1,a,3,A,no\nr1,b,3,B", "a row has a different number of cells than the header, on line 3"),
+    (
+      "r1,19\" db,3,A,no",
+      "an unquoted cell contains a quote, on line 2 (put the whole cell in quotes, and double any quote inside it)",
+    ),
+    (
+      "r1,\"19\" db,3,A,no",
+      "there's text after a cell's closing quote, on line 2 (a quote inside a quoted cell has to be doubled)",
+    ),
+    (
+      "r1,a,3,A,no\rr1,b,3,B,no",
+      "a CR isn't followed by an LF, on line 2 (a line has to end in LF or CRLF)",
+    ),
+  )
+  expect_refused("rack,server,amps,phase,fixed\n{servers}\n", "\"{message}\"")
 }
 
 test "a line break inside quotes is refused, at the line where they open" with scenarios {
