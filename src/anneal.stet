@@ -7,6 +7,7 @@
 import random
 import ./limits { Limits }
 import ./load { Load }
+import ./rewiring { Change, Movable }
 import ./row { Phase, Reading }
 import ./searched { Searched }
 
@@ -18,8 +19,6 @@ pub const default_tries_per_stage = 10_000
 
 // A rack with little room may only take several moves together.
 const max_changes = 4
-
-data Movable { rack: Size, draw: Reading, home: Phase }
 
 // The rack's servers that may move are at `first..first + count`.
 data Room { peak: F64, first: Size, count: Size }
@@ -36,13 +35,13 @@ type Search {
   rng: random.Rng,
 }
 
-// Returns a phase for each server that may move, in the row's order. Of the wirings that were tried
-// and meet the limits, it has the fewest moves, and then the smallest spread.
-pub fn best_phases(
+// Of the wirings that were tried and meet the limits, this leads to the one with the fewest moves,
+// and then the smallest spread.
+pub fn best_changes(
   searches: [Searched],
   breaker: Limits,
   tries_per_stage: Int = default_tries_per_stage,
-) -> List<Phase>? {
+) -> List<Change>? {
   var search = Search(searches, breaker)
   start = copy search.trial
 
@@ -63,25 +62,28 @@ pub fn best_phases(
     }
   }
 
-  search.best?.phases
+  rewiring.changes_to(search.servers, (try search.best).phases)
 }
 
 // Equal steps of progress change the result by equal ratios.
 pub fn between(first: F64, last: F64, progress: F64) -> F64 { first * (last / first).pow(progress) }
 
 fn Search.new(searches: [Searched], breaker: Limits) -> Search {
-  var servers = List<Movable>(), rooms = List<Room>()
-  var trial = Trial { phases: [], racks: [], row: Load {}, moves: 0 }
-  for rack, search in searches {
+  servers = rewiring.movable(searches)
+  var rooms = List<Room>(), first = 0
+  var trial = Trial {
+    phases: servers.map(server => server.home),
+    racks: [],
+    row: Load {},
+    moves: 0,
+  }
+
+  for search in searches {
     now = Load.of_rack(search.rack)
-    rooms.push(Room { peak: now.heaviest(), first: servers.size, count: search.movable_count() })
+    rooms.push(Room { peak: now.heaviest(), first, count: search.movable_count() })
+    first += search.movable_count()
     trial.racks.push(now)
     trial.row += now
-    for server in search.rack.servers {
-      if not search.may_move(server) { continue }
-      servers.push(Movable { rack, draw: server.draw, home: server.phase })
-      trial.phases.push(server.phase)
-    }
   }
 
   Search { breaker, servers, rooms, trial, rng: random.new(1) }

@@ -21,16 +21,16 @@ fn random_row(edit rng: random.Rng, racks: Size, servers: Size) -> List<Searched
   searches + [Searched(rack_of("{racks}A 1B"), :timed_out, "")]
 }
 
-// Checks that the phases are allowed and meet the limits, and returns their moves and their spread.
-fn judge(searches: [Searched], phases: [Phase], breaker: Limits) -> (Int, Int) {
-  var loads = [0; 3], used = 0, moves = 0
-  for search in searches {
+// Checks that the changes are allowed and meet the limits, and returns their moves and their
+// spread.
+fn judge(searches: [Searched], changes: [Change], breaker: Limits) -> (Int, Int) {
+  var loads = [0; 3], moves = 0
+  for rack, search in searches {
     var wiring = search.rack.wiring()
-    for at, server in search.rack.servers {
-      if server.is_fixed or search.outcome is :timed_out { continue }
-      wiring[at] = phases[used]
-      used += 1
-      expect wiring[at] == server.phase or server.draw > 0
+    for change in changes.filter(each => each.rack == rack) {
+      server = search.rack.servers[change.server]
+      expect not server.is_fixed and search.outcome is not :timed_out and server.draw > 0
+      wiring[change.server] = change.to
     }
 
     after = totals(search.rack, wiring)
@@ -39,7 +39,7 @@ fn judge(searches: [Searched], phases: [Phase], breaker: Limits) -> (Int, Int) {
     moves += samples.move_count(search.rack, wiring)
   }
 
-  expect used == phases.size
+  expect moves == changes.size
   expect peak(loads) <= breaker.rating.units and spread(loads) <= breaker.balance.units
   (moves, spread(loads))
 }
@@ -54,8 +54,8 @@ test "whatever is found, however hastily, is allowed and meets the limits" (seed
     balance: Reading(Amps.units(rng.below(3000))),
   }
 
-  if best_phases(searches, breaker, tries_per_stage: 3) is some(phases) {
-    _ = judge(searches, phases, breaker)
+  if best_changes(searches, breaker, tries_per_stage: 3) is some(changes) {
+    _ = judge(searches, changes, breaker)
   }
 }
 
@@ -63,14 +63,14 @@ test "a row that's small enough to try in full gets as good a plan" {
   var rng = random.new(u64(each(0..20)))
   searches = random_row(edit rng, 3, 4)
   breaker = Limits { rating: 100, balance: 0.5 }
-  found = best_phases(searches, breaker, tries_per_stage: 300)
-  best = exhaustive.best_phases(searches, breaker)
-  expect found.map(phases => judge(searches, phases, breaker))
-    == best.map(phases => judge(searches, phases, breaker))
+  found = best_changes(searches, breaker, tries_per_stage: 300)
+  best = exhaustive.best_changes(searches, breaker)
+  expect found.map(changes => judge(searches, changes, breaker))
+    == best.map(changes => judge(searches, changes, breaker))
 }
 
 test "a row with nothing worth moving gets no plan" {
   rack = rack_of("1A! 0A 0B")
   search = Searched(rack, :exited(0), protocol.write_plans([rack.wiring()]))
-  expect best_phases([search], Limits { rating: 1, balance: 0 }) is none
+  expect best_changes([search], Limits { rating: 1, balance: 0 }) is none
 }

@@ -1,6 +1,7 @@
 // Tries every allowed wiring of a small row. It counts in whole milliamps, and not in the searches'
 // floats, so that it can be proved to miss none.
 import ./limits { Limits }
+import ./rewiring { Change }
 import ./row { Phase, Rack, Server }
 import ./searched { Searched }
 
@@ -14,16 +15,17 @@ spec fn reaches(ways: [Way], a: Int, b: Int, c: Int) -> Bool {
   any way in ways { way.sums.a == a and way.sums.b == b and way.sums.c == c }
 }
 
-// Returns a phase for each server that may move, in the row's order. Of the wirings that meet the
-// limits, it has the fewest moves, and then the smallest spread.
-pub fn best_phases(searches: [Searched], breaker: Limits) -> List<Phase>? {
+// Of the allowed wirings that meet the limits, this leads to the one with the fewest moves, and
+// then the smallest spread.
+pub fn best_changes(searches: [Searched], breaker: Limits) -> List<Change>? {
   claim if result is none { breaker.are_out_of_reach(searches) }
 
   fitting = row_ways(searches).filter(way => {
     way.sums.heaviest() <= breaker.rating.units and way.sums.spread() <= breaker.balance.units
   })
 
-  (try fitting.min_by(way => (way.moves, way.sums.spread()))).phases
+  best = try fitting.min_by(way => (way.moves, way.sums.spread()))
+  rewiring.changes_to(rewiring.movable(searches), best.phases)
 }
 
 // What has no choice is added up apart, here and in a rack, so that it costs next to nothing.

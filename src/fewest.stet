@@ -1,14 +1,13 @@
 // Chooses the plan for a work order, which may be any allowed wiring that meets the limits. The
 // searches propose, and an exact check decides.
-import ./last_resort
 import ./limits { Limits }
 import ./load { Load }
 import ./merge { Plan }
 import ./move_sets
 import ./ranking { Ranking }
+import ./rewiring { Change }
 import ./row { Rack }
 import ./searched { Searched }
-import ./steps { Change }
 import ./sweep
 import ./trim
 
@@ -41,7 +40,7 @@ pub fn improve(
   }
 
   changes = best_changes(merged, searches, breaker, budget) else return merged
-  racks = last_resort.rewire_row(searches, steps.phases_after(searches, changes))
+  racks = rewiring.racks_after(searches, changes)
   if not breaker.are_met_by(racks) { panic("the plan breaks a limit") }
   if merged.verdict is :within_limits
       and move_count(searches, racks) > move_count(searches, merged.racks) {
@@ -55,11 +54,11 @@ fn best_changes(merged: Plan, searches: [Searched], breaker: Limits, budget: Int
   current = searches.map(search => search.rack)
   var best = Ranking(current, breaker)
   if merged.verdict is :within_limits {
-    changes = steps.changes_between(current, merged.racks)
+    changes = rewiring.changes_between(current, merged.racks)
     best.offer(changes, spread_after(current, changes))
   }
 
-  servers = steps.worth_moving(searches)
+  servers = rewiring.worth_moving(searches)
   if move_sets.offer_smallest(edit best, servers, breaker, budget / 4) {
     return best.best_changes()
   }

@@ -186,9 +186,9 @@ test "trimming a wasteful plan comes to as few moves as trying every set" {
   if fits(current, breaker) { return }
 
   var best = Ranking(current, breaker)
-  best.offer(steps.changes_between(current, merged.racks), F64(spread(loads_of(merged.racks))))
+  best.offer(rewiring.changes_between(current, merged.racks), F64(spread(loads_of(merged.racks))))
   fewest = moves_in(searches, planned(searches, breaker).racks)
-  trim.improve(edit best, steps.worth_moving(searches), breaker, 1_000_000)
+  trim.improve(edit best, rewiring.worth_moving(searches), breaker, 1_000_000)
   expect best.best_changes().map(changes => changes.size) == fewest
 }
 

@@ -1,7 +1,7 @@
 import random
 import ./jobs { loads_of }
 import ./protocol
-import ./row { Amps, Reading, Server }
+import ./row { Amps, Phase, Reading, Server }
 import ./samples { peak, spread }
 
 // Adds servers with uneven draws, which come to a little under `total` milliamps.

@@ -1,7 +1,8 @@
 // Follows the loads on a row while steps are tried and taken back.
 import ./load { Load }
+import ./rewiring { Change }
 import ./row { Rack, Reading }
-import ./steps { Action, Change }
+import ./steps { Action }
 
 // `peaks` has what each rack's heaviest phase carried before the work began, and `overload` is how
 // far the racks are above those, in all. `work` counts the steps that have been tested, applied or

@@ -1,11 +1,10 @@
 // Tries every set of a few moves, from the smallest sets up.
-import ./last_resort { max_exact }
 import ./limits { Limits }
 import ./load
 import ./meter { Meter }
 import ./ranking { Ranking }
+import ./rewiring { Change, Movable, max_exact }
 import ./row { Phase }
-import ./steps { Change, Movable }
 
 // `drawn[at]` is the draw of `servers[..at]`. No phase of a row that meets the limits is below
 // `floor` or above `ceiling`. `trial` has the loads with the `chosen` moves made. Currents are in

@@ -1,9 +1,9 @@
 // Keeps the best of the plans that are offered for a work order.
 import ./limits { Limits }
 import ./meter { Meter }
+import ./rewiring { Change }
 import ./row { Amps, Rack }
 import ./sequence
-import ./steps { Change }
 
 // What makes one plan better than another, in order of importance. `spread` is in milliamps.
 data Rank { moves: Int, waits: Int, spread: F64, waiting_draw: Amps }

@@ -4,8 +4,9 @@
 // steps are always safe, since no phase then carries more than it will in the finished wiring.
 import random
 import ./meter { Meter }
+import ./rewiring { Change }
 import ./row { Amps }
-import ./steps { Change, Step }
+import ./steps { Step }
 
 // Every sequence is tried for up to this many changes.
 const max_exact = 12

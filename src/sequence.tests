@@ -3,7 +3,7 @@ import ./jobs { Job, job_of, outline, random_job }
 
 fn sequence_for(job: Job, max_waits: Int = 1000) -> Sequence? {
   var meter = Meter(job.before, job.rating)
-  find(edit meter, steps.changes_between(job.before, job.after), max_waits)
+  find(edit meter, rewiring.changes_between(job.before, job.after), max_waits)
 }
 
 fn outline_for(job: Job) -> Text {
@@ -30,7 +30,7 @@ test "even a server that draws nothing isn't put on a phase that's over the rati
 fn safe_sequence_for(job: Job) -> Sequence {
   sequence = sequence_for(job) else panic("there's one")
   expect job.is_done_by(sequence.steps())
-  listed = Sequence { waiting: [], moving: steps.changes_between(job.before, job.after) }
+  listed = Sequence { waiting: [], moving: rewiring.changes_between(job.before, job.after) }
   expect sequence == listed or not job.is_done_by(listed.steps())
   sequence
 }
@@ -60,7 +60,7 @@ test "among many changes, each swap has one server wait, and a move that it hold
 test "some attempts do as well as trying every sequence" {
   var rng = random.new(u64(each(0..40)))
   job = random_job(edit rng, 3, 4)
-  changes = steps.changes_between(job.before, job.after)
+  changes = rewiring.changes_between(job.before, job.after)
   var meter = Meter(job.before, job.rating)
   expect try_some_sequences(edit meter, changes, 12).map(found => found.waiting.size)
     == try_every_sequence(edit meter, changes, 12).map(found => found.waiting.size)

@@ -7,9 +7,9 @@
 import ./limits { Limits }
 import ./load { Load }
 import ./reach { Reach }
+import ./rewiring { Change, Movable }
 import ./row { Phase }
 import ./searched { Searched }
-import ./steps { Change, Movable }
 
 // How many ways are tried in the racks, and as many again in the row. It's a count and not a time,
 // so that a row gets the same plan on every run.
@@ -41,7 +41,7 @@ pub fn best_changes(
   max_moves: Int = Int.max_value(),
   budget: Int = default_budget,
 ) -> List<Change>? {
-  servers = steps.worth_moving(searches)
+  servers = rewiring.worth_moving(searches)
   if servers.is_empty() { return none }
 
   var row = Load {}
@@ -79,10 +79,7 @@ fn ways_to_wire(server: Movable) -> List<Way> {
 }
 
 fn SweptRack.changes_for(self, way: Int) -> List<Change> {
-  choices = @sweep.choices_for(way)
-  List
-    .filled_by(@servers.size, at => @servers[at].change_to(Phase.all[choices[at]]))
-    .filter(change => change.to != change.from)
+  rewiring.changes_to(@servers, @sweep.choices_for(way).map(choice => Phase.all[choice]))
 }
 
 fn reach_of(ways: [Way]) -> Reach { Reach.of(ways.map(way => way.change)) }

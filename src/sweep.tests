@@ -61,13 +61,12 @@ test "a row with few loads to keep gets the fewest moves, and none only if none 
   breaker = random_limits(edit rng, searches)
   if breaker.are_met_by(searches.map(search => search.rack)) { return }
 
-  best = exhaustive.best_phases(searches, breaker) else {
+  best = exhaustive.best_changes(searches, breaker) else {
     expect best_changes(searches, breaker) is none
     return
   }
 
-  now = steps.phases_after(searches, [])
-  fewest = List.filled_by(now.size, at => Int(now[at] != best[at])).sum()
+  fewest = best.size
   changes = best_changes(searches, breaker, max_moves: each(fewest, 99)) else panic("some fit")
   expect changes.size == fewest
   expect_sound(searches, changes, breaker)

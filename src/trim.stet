@@ -10,8 +10,8 @@ import ./limits { Limits }
 import ./load
 import ./meter { Meter }
 import ./ranking { Ranking }
+import ./rewiring { Change, Movable }
 import ./row { Phase }
-import ./steps { Change, Movable }
 
 const stages_per_round = 100
 const max_exchanges = 3

@@ -1,7 +1,7 @@
 import random
 import ./jobs { Job, job_of, outline, random_job }
+import ./rewiring
 import ./sequence { Sequence }
-import ./steps
 
 fn shortened(job: Job, found: Sequence) -> List<Step> {
   result = shorten(found.steps(), Meter(job.before, job.rating))
@@ -11,7 +11,7 @@ fn shortened(job: Job, found: Sequence) -> List<Step> {
 
 fn best_sequence(job: Job) -> Sequence {
   var meter = Meter(job.before, job.rating)
-  changes = steps.changes_between(job.before, job.after)
+  changes = rewiring.changes_between(job.before, job.after)
   sequence.find(edit meter, changes, changes.size) else panic("there's one")
 }
 
@@ -23,7 +23,7 @@ test "a server is back on before another rack's swap begins" {
 
 test "a server that needn't wait is just moved" {
   job = job_of([("3A", "B")], 3)
-  found = Sequence { waiting: steps.changes_between(job.before, job.after), moving: [] }
+  found = Sequence { waiting: rewiring.changes_between(job.before, job.after), moving: [] }
   expect outline(shortened(job, found)) == "move 1.1"
 }
 

@@ -5,9 +5,10 @@ part back_out
 import ./limits
 import ./meter { Meter }
 import ./moves { Move }
+import ./rewiring { Change }
 import ./row { Amps, Phase, Rack, Reading }
 import ./sequence
-import ./steps { Change, Step }
+import ./steps { Step }
 import ./waits
 
 // `rack` and `server` are the names as they're printed, and `then` is the row after the step.
@@ -102,7 +103,7 @@ pub fn between(before: [Rack], after: [Rack], rating: Reading) -> List<Entry> {
 }
 
 fn propose(before: [Rack], after: [Rack], rating: Reading) -> List<Step> {
-  changes = steps.changes_between(before, after)
+  changes = rewiring.changes_between(before, after)
   var meter = Meter(before, rating)
   found = sequence.find(edit meter, changes, changes.size) else panic("every server may wait")
   waits.shorten(found.steps(), meter)
