@@ -5,11 +5,13 @@
 // low and rises, so the moves that help most come first. The seed and the number of tries are
 // fixed, so a row gets the same plan on every run.
 import random
+import ./cooling
 import ./limits { Limits }
 import ./load { Load }
 import ./rewiring { Change, Movable }
-import ./row { Phase, Reading }
+import ./row { Phase }
 import ./searched { Searched }
+import ./target { Target }
 
 // A round starts again from the current wiring for each of these. A cool one finds fewer moves, and
 // a hot one is better at rearranging a rack that has little room.
@@ -27,7 +29,7 @@ data Room { peak: F64, first: Size, count: Size }
 data Trial { phases: List<Phase>, racks: List<Load>, row: Load, moves: Int }
 
 type Search {
-  breaker: Limits,
+  target: Target,
   servers: List<Movable>,
   rooms: List<Room>,
   trial: Trial,
@@ -56,17 +58,14 @@ pub fn best_changes(
     search.trial = start
     for stage in 1..=stages_per_round {
       progress = F64(stage) / F64(stages_per_round)
-      price = between(first_price, last_price * heat, progress)
-      temperature = between(warmth * heat, warmth / 3, progress)
+      price = cooling.between(first_price, last_price * heat, progress)
+      temperature = cooling.between(warmth * heat, warmth / 3, progress)
       for _ in 0..tries_per_stage { search.try_change(price, temperature) }
     }
   }
 
   rewiring.changes_to(search.servers, (try search.best).phases)
 }
-
-// Equal steps of progress change the result by equal ratios.
-pub fn between(first: F64, last: F64, progress: F64) -> F64 { first * (last / first).pow(progress) }
 
 fn Search.new(searches: [Searched], breaker: Limits) -> Search {
   servers = rewiring.movable(searches)
@@ -86,7 +85,7 @@ fn Search.new(searches: [Searched], breaker: Limits) -> Search {
     trial.row += now
   }
 
-  Search { breaker, servers, rooms, trial, rng: random.new(1) }
+  Search { target: Target(breaker), servers, rooms, trial, rng: random.new(1) }
 }
 
 fn Search.try_change(edit self, price: F64, temperature: F64) {
@@ -97,13 +96,12 @@ fn Search.try_change(edit self, price: F64, temperature: F64) {
     if change > 0 { at = @next_after(at) }
     from = @trial.phases[at]
     changes[change] = (at, from)
-    @move(at, Phase.all[(Int(from) + @rng.between(1, 2)) % 3])
+    @move(at, cooling.other_phase(edit @rng, from))
   }
 
   if changes[..count].all(((changed, _)) => @keeps_peak(@servers[changed].rack)) {
     @keep_trial_if_best()
-    rise = @cost(price) - cost
-    if rise <= 0 or @rng.chance((-rise / temperature).exp()) { return }
+    if cooling.accepts(edit @rng, @cost(price) - cost, temperature) { return }
   }
 
   for _, (changed, from) in reverse changes[..count] { @move(changed, from) }
@@ -132,22 +130,12 @@ fn Search.keeps_peak(self, rack: Size) -> Bool {
   @trial.racks[rack].heaviest() <= @rooms[rack].peak
 }
 
-fn Search.cost(self, price: F64) -> F64 { F64(@trial.moves) + price * excess(@trial.row, @breaker) }
-
-// How far the row is over the limits, in milliamps. Each phase and each gap counts, so that a move
-// that only helps the middle phase is still worth something.
-pub fn excess(row: Load, breaker: Limits) -> F64 {
-  gaps = row.gaps()
-  over(row, breaker.rating) + over(gaps.higher_of(-gaps), breaker.balance)
-}
-
-fn over(loads: Load, limit: Reading) -> F64 {
-  most = load.milliamps(limit)
-  max(loads.a - most, 0) + max(loads.b - most, 0) + max(loads.c - most, 0)
+fn Search.cost(self, price: F64) -> F64 {
+  F64(@trial.moves) + price * @target.total_excess(@trial.row)
 }
 
 fn Search.keep_trial_if_best(edit self) {
-  if excess(@trial.row, @breaker) > 0 { return }
+  if @target.total_excess(@trial.row) > 0 { return }
   if @best is some(best) and best.rank() <= @trial.rank() { return }
   @best = @trial
 }

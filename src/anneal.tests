@@ -1,6 +1,6 @@
 import ./exhaustive
 import ./protocol
-import ./row { Amps, Rack, Server }
+import ./row { Amps, Rack, Reading, Server }
 import ./samples { peak, rack_of, spread, totals }
 
 // A row of racks whose searches propose no moves. A fifth of the servers are fixed, and some are

@@ -34,6 +34,11 @@ pub fn Load.heaviest(self) -> F64 { max(@a, max(@b, @c)) }
 pub fn Load.lightest(self) -> F64 { min(@a, min(@b, @c)) }
 pub fn Load.spread(self) -> F64 { @heaviest() - @lightest() }
 
+// How far the phases are above this much, in all.
+pub fn Load.total_above(self, most: F64) -> F64 {
+  max(@a - most, 0) + max(@b - most, 0) + max(@c - most, 0)
+}
+
 pub fn Load.lower_of(self, other: Load) -> Load {
   Load { a: min(@a, other.a), b: min(@b, other.b), c: min(@c, other.c) }
 }

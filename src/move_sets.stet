@@ -83,7 +83,7 @@ fn Search.add_moves(edit self, edit ranking: Ranking, from: Int, count: Int) {
 // limits.
 fn Search.shortfall(self) -> F64 {
   now = @trial.row
-  over = max(now.a - @ceiling, 0) + max(now.b - @ceiling, 0) + max(now.c - @ceiling, 0)
+  over = now.total_above(@ceiling)
   under = max(@floor - now.a, 0) + max(@floor - now.b, 0) + max(@floor - now.c, 0)
   max(max(over, under), max((now.spread() - @balance) / 2, @trial.overload))
 }

@@ -6,6 +6,7 @@
 import ./limits { Limits }
 import ./load { Load }
 import ./reach { Reach }
+import ./target { Target }
 
 // How many combinations are remembered over all the racks, which bounds the time and the memory.
 pub const default_budget = 1_000_000
@@ -24,10 +25,11 @@ data Combination { load: Load, cost: Cost, parent: Size, choice: Size }
 
 // Returns the position of each rack's choice, or none if no combination that was tried fits.
 pub fn pick(racks: [Choices], limits: Limits, budget: Int = default_budget) -> List<Size>? {
+  target = Target(limits)
   var start = Load {}
   for choices in racks { start += choices[0].load }
-  if excess(start, limits) == 0 { return List.filled(racks.size, 0) }
-  if start.total() > 3 * load.milliamps(limits.rating) { return none }
+  if target.worst_excess(start) == 0 { return List.filled(racks.size, 0) }
+  if start.total() > 3 * target.max_load { return none }
 
   // The racks that can change the most go first, which leaves the fine adjustments for last.
   order =
@@ -39,21 +41,15 @@ pub fn pick(racks: [Choices], limits: Limits, budget: Int = default_budget) -> L
     [Combination { load: start, cost: Cost {}, parent: 0, choice: 0 }],
   ]
   for round, at in order {
-    var combinations = extend(rounds[round], racks[at], reaches[round], limits)
+    var combinations = extend(rounds[round], racks[at], reaches[round], target)
     if combinations.is_empty() { return none }
 
-    combinations.sort_by(each => (excess(each.load, limits), each.cost, each.load.spread()))
+    combinations.sort_by(each => (target.worst_excess(each.load), each.cost, each.load.spread()))
     rounds.push(combinations.first_items(width))
   }
 
   // Nothing is within reach after the last rack, so whatever is left meets the limits.
   trace_back(rounds, order)
-}
-
-// How far the row's load is over the limits, in milliamps.
-fn excess(row: Load, limits: Limits) -> F64 {
-  max(row.heaviest() - load.milliamps(limits.rating), 0)
-    + max(row.spread() - load.milliamps(limits.balance), 0)
 }
 
 fn reach_of(choices: Choices) -> Reach {
@@ -65,16 +61,14 @@ fn extend(
   earlier: [Combination],
   choices: Choices,
   rest: Reach,
-  limits: Limits,
+  target: Target,
 ) -> List<Combination> {
-  (rating, balance) = (load.milliamps(limits.rating), load.milliamps(limits.balance))
-
   // The row's total never changes, so two phases are enough to tell loads apart.
   var cheapest = Map<(u64, u64), Combination>()
   for parent, before in earlier {
     for position, choice in choices {
       row = before.load - choices[0].load + choice.load
-      if not rest.may_rescue(row, rating, balance) { continue }
+      if not rest.may_rescue(row, target) { continue }
 
       cost = Cost {
         dropped_racks: before.cost.dropped_racks + choice.cost.dropped_racks,

@@ -1,5 +1,6 @@
 // How far some choices that are still to be made can change a load.
 import ./load { Load }
+import ./target { Target }
 
 // The most that they can lower each phase, and lower and raise each gap between phases.
 pub data Reach { lowest: Load = Load {}, lowest_gaps: Load = Load {}, highest_gaps: Load = Load {} }
@@ -30,9 +31,9 @@ pub fn after_each(reaches: [Reach]) -> List<Reach> {
   after
 }
 
-// False only if nothing within this reach can bring the load within these limits, in milliamps.
-pub fn Reach.may_rescue(self, load: Load, heaviest: F64, spread: F64) -> Bool {
-  (load + @lowest).heaviest() <= heaviest
-    and (load.gaps() + @lowest_gaps).heaviest() <= spread
-    and (load.gaps() + @highest_gaps).lightest() >= -spread
+// False only if nothing within this reach can bring the load within the target.
+pub fn Reach.may_rescue(self, load: Load, target: Target) -> Bool {
+  (load + @lowest).heaviest() <= target.max_load
+    and (load.gaps() + @lowest_gaps).heaviest() <= target.max_spread
+    and (load.gaps() + @highest_gaps).lightest() >= -target.max_spread
 }

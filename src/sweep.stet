@@ -10,6 +10,7 @@ import ./reach { Reach }
 import ./rewiring { Change, Movable }
 import ./row { Phase }
 import ./searched { Searched }
+import ./target { Target }
 
 // How many ways are tried in the racks, and as many again in the row. It's a count and not a time,
 // so that a row gets the same plan on every run.
@@ -21,9 +22,9 @@ const max_width = 100_000
 // A way to wire a server, a rack or several, with how it changes the loads.
 data Way { change: Load = Load {}, moves: Int = 0 }
 
-// A way has to take the load from `start` to within the limits, which are in milliamps. `row` is
-// the whole row's load before the work.
-data Goal { start: Load, max_load: F64, max_spread: F64, max_moves: Int, row: Load }
+// A way has to take the load from `start` to within the target. `row` is the whole row's load
+// before the work.
+data Goal { start: Load, target: Target, max_moves: Int, row: Load }
 
 // A way extends the one at `parent` in the round before, by the next part's way at `choice`.
 data Link { parent: u32, choice: u32 }
@@ -53,7 +54,8 @@ pub fn best_changes(
   var racks = List<SweptRack>()
   for at, own in by_rack {
     start = Load.of_rack(searches[at].rack)
-    goal = Goal { start, max_load: start.heaviest(), max_spread: F64.infinity(), max_moves, row }
+    target = Target { max_load: start.heaviest(), max_spread: F64.infinity() }
+    goal = Goal { start, target, max_moves, row }
     parts = own.map(server => ways_to_wire(server))
     sweep = Sweep(parts, goal, budget / servers.size, last_width: tries_per_rack.isqrt())
     racks.push(SweptRack { servers: own, sweep })
@@ -61,8 +63,7 @@ pub fn best_changes(
 
   // The racks that can change the most go first, which leaves the fine adjustments for last.
   racks.sort_by(rack => reach_of(rack.sweep.ways).lowest.lightest())
-  (max_load, max_spread) = (load.milliamps(breaker.rating), load.milliamps(breaker.balance))
-  goal = Goal { start: row, max_load, max_spread, max_moves, row }
+  goal = Goal { start: row, target: Target(breaker), max_moves, row }
   sweep = Sweep(racks.map(rack => rack.sweep.ways), goal, tries_per_rack, last_width: 1)
   if sweep.ways.is_empty() { return none }
 
@@ -99,7 +100,7 @@ fn Sweep.new(parts: [List<Way>], goal: Goal, tries: Int, last_width: Int) -> Swe
         way = Way { change: before.change + added.change, moves: before.moves + added.moves }
         load = goal.start + way.change
         if way.moves > goal.max_moves { continue }
-        if not reaches[at].may_rescue(load, goal.max_load, goal.max_spread) { continue }
+        if not reaches[at].may_rescue(load, goal.target) { continue }
 
         link = Link { parent: u32(parent), choice: u32(choice) }
         grid.add(Entry { way, link, load, row_spread: (goal.row + way.change).spread() })

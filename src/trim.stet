@@ -5,13 +5,14 @@
 // how far the row is from its limits. The seed is fixed too, so a row gets the same plan on every
 // run.
 import random
-import ./anneal
+import ./cooling
 import ./limits { Limits }
 import ./load
 import ./meter { Meter }
 import ./ranking { Ranking }
 import ./rewiring { Change, Movable }
 import ./row { Phase }
+import ./target { Target }
 
 const stages_per_round = 100
 const max_exchanges = 3
@@ -24,7 +25,7 @@ const max_tries_per_stage = 5000
 // change's server, and the meter has the loads with the changes made.
 type Draft {
   servers: [Movable],
-  breaker: Limits,
+  target: Target,
   meter: Meter,
   changes: List<Change> = [],
   picks: List<Int> = [],
@@ -59,7 +60,7 @@ fn Draft.new(servers: [Movable], take start: Meter, breaker: Limits) -> Draft {
   var positions = Map<(Int, Int), Int>()
   for at, server in servers { positions[(server.rack, server.server)] = at }
   is_picked = List.filled(servers.size, false)
-  Draft { servers, breaker, meter: start, is_picked, positions, rng: random.new(1) }
+  Draft { servers, target: Target(breaker), meter: start, is_picked, positions, rng: random.new(1) }
 }
 
 fn Draft.work(self, ranking: Ranking) -> Int { @meter.work + ranking.meter.work }
@@ -87,7 +88,7 @@ fn Draft.run_round(edit self, edit ranking: Ranking, end: Int, stops_at_a_plan: 
   hottest = largest / F64(1 << @rng.below(8))
   var is_new = true
   for stage in 0..stages_per_round {
-    temperature = anneal.between(hottest, largest / 3000, F64(stage) / F64(stages_per_round))
+    temperature = cooling.between(hottest, largest / 3000, F64(stage) / F64(stages_per_round))
     for _ in 0..min(tries_per_move * @changes.size, max_tries_per_stage) {
       if is_new and @cost() == 0 {
         ranking.offer(@changes, @meter.row.spread())
@@ -103,7 +104,7 @@ fn Draft.run_round(edit self, edit ranking: Ranking, end: Int, stops_at_a_plan: 
 // It's 0 just when the wiring is allowed and meets both limits. The more moves there are, the
 // longer it takes to come upon those of an overloaded rack, so the more that has to cost.
 fn Draft.cost(self) -> F64 {
-  anneal.excess(@meter.row, @breaker) + max(2, F64(@changes.size) / 10) * @meter.overload
+  @target.total_excess(@meter.row) + max(2, F64(@changes.size) / 10) * @meter.overload
 }
 
 // Returns false if it undid them.
@@ -115,11 +116,10 @@ fn Draft.try_exchanges(edit self, temperature: F64) -> Bool {
     slot = @rng.below(@changes.size)
     replaced[exchange] = (slot, @picks[slot], @changes[slot].to)
     at = @pick_near(@picks[slot])
-    @set_move(slot, at, Phase.all[(Int(@servers[at].home) + @rng.between(1, 2)) % 3])
+    @set_move(slot, at, cooling.other_phase(edit @rng, @servers[at].home))
   }
 
-  rise = @cost() - cost
-  if rise <= 0 or @rng.chance((-rise / temperature).exp()) { return true }
+  if cooling.accepts(edit @rng, @cost() - cost, temperature) { return true }
   for _, (slot, at, to) in reverse replaced[..count] { @set_move(slot, at, to) }
   false
 }
