@@ -7,7 +7,8 @@
 import random
 import ./cooling
 import ./limits { Limits }
-import ./load { Load }
+import ./load
+import ./meter { Meter }
 import ./rewiring { Change, Movable }
 import ./row { Phase }
 import ./searched { Searched }
@@ -22,16 +23,16 @@ pub const default_tries_per_stage = 10_000
 // A rack with little room may only take several moves together.
 const max_changes = 4
 
-// The rack's servers that may move are at `first..first + count`.
-data Room { peak: F64, first: Size, count: Size }
+// A rack's servers that may move are at `first..first + count`.
+data Span { first: Size, count: Size }
 
-// `phases` has a phase for each server that may move, and `racks` has each rack's load.
-data Trial { phases: List<Phase>, racks: List<Load>, row: Load, moves: Int }
+// `phases` has a phase for each server that may move, and the meter has the loads that they give.
+data Trial { phases: List<Phase>, meter: Meter, moves: Int = 0 }
 
 type Search {
   target: Target,
   servers: List<Movable>,
-  rooms: List<Room>,
+  racks: List<Span>,
   trial: Trial,
   best: Trial? = none,
   rng: random.Rng,
@@ -69,49 +70,41 @@ pub fn best_changes(
 
 fn Search.new(searches: [Searched], breaker: Limits) -> Search {
   servers = rewiring.movable(searches)
-  var rooms = List<Room>(), first = 0
-  var trial = Trial {
-    phases: servers.map(server => server.home),
-    racks: [],
-    row: Load {},
-    moves: 0,
-  }
-
+  var racks = List<Span>(), first = 0
   for search in searches {
-    now = Load.of_rack(search.rack)
-    rooms.push(Room { peak: now.heaviest(), first, count: search.movable_count() })
+    racks.push(Span { first, count: search.movable_count() })
     first += search.movable_count()
-    trial.racks.push(now)
-    trial.row += now
   }
 
-  Search { target: Target(breaker), servers, rooms, trial, rng: random.new(1) }
+  meter = Meter(searches.map(search => search.rack), breaker.rating)
+  trial = Trial { phases: servers.map(server => server.home), meter }
+  Search { target: Target(breaker), servers, racks, trial, rng: random.new(1) }
 }
 
 fn Search.try_change(edit self, price: F64, temperature: F64) {
   cost = @cost(price)
-  var changes = [(0, Phase.a); max_changes], at = @rng.below(@servers.size)
+  var undos = [(0, Phase.a); max_changes], at = @rng.below(@servers.size)
   count = @rng.between(1, max_changes)
   for change in 0..count {
     if change > 0 { at = @next_after(at) }
     from = @trial.phases[at]
-    changes[change] = (at, from)
+    undos[change] = (at, from)
     @move(at, cooling.other_phase(edit @rng, from))
   }
 
-  if changes[..count].all(((changed, _)) => @keeps_peak(@servers[changed].rack)) {
+  if @trial.meter.overload == 0 {
     @keep_trial_if_best()
     if cooling.accepts(edit @rng, @cost(price) - cost, temperature) { return }
   }
 
-  for _, (changed, from) in reverse changes[..count] { @move(changed, from) }
+  for _, (changed, from) in reverse undos[..count] { @move(changed, from) }
 }
 
 // It's mostly a server of the same rack, since that can make room for this one's move.
 fn Search.next_after(edit self, at: Int) -> Int {
   if @rng.below(4) == 0 { return @rng.below(@servers.size) }
-  room = @rooms[@servers[at].rack]
-  room.first + @rng.below(room.count)
+  rack = @racks[@servers[at].rack]
+  rack.first + @rng.below(rack.count)
 }
 
 fn Search.move(edit self, at: Int, to: Phase) {
@@ -119,25 +112,19 @@ fn Search.move(edit self, at: Int, to: Phase) {
   if server.draw == 0 { return }  // Its move could only waste the electrician's time.
 
   from = @trial.phases[at]
-  change = Load.on(to, server.draw) - Load.on(from, server.draw)
   @trial.phases[at] = to
-  @trial.racks[server.rack] += change
-  @trial.row += change
+  @trial.meter.move(Change { ..server.change_to(to), from })
   @trial.moves += Int(to != server.home) - Int(from != server.home)
 }
 
-fn Search.keeps_peak(self, rack: Size) -> Bool {
-  @trial.racks[rack].heaviest() <= @rooms[rack].peak
-}
-
 fn Search.cost(self, price: F64) -> F64 {
-  F64(@trial.moves) + price * @target.total_excess(@trial.row)
+  F64(@trial.moves) + price * @target.total_excess(@trial.meter.row)
 }
 
 fn Search.keep_trial_if_best(edit self) {
-  if @target.total_excess(@trial.row) > 0 { return }
+  if @target.total_excess(@trial.meter.row) > 0 { return }
   if @best is some(best) and best.rank() <= @trial.rank() { return }
   @best = @trial
 }
 
-fn Trial.rank(self) -> (Int, F64) { (@moves, @row.spread()) }
+fn Trial.rank(self) -> (Int, F64) { (@moves, @meter.row.spread()) }

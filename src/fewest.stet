@@ -78,9 +78,7 @@ fn best_changes(merged: Plan, searches: [Searched], breaker: Limits, budget: Int
 fn spread_after(racks: [Rack], changes: [Change]) -> F64 {
   var after = Load {}
   for rack in racks { after += Load.of_rack(rack) }
-  for change in changes {
-    after += Load.on(change.to, change.draw) - Load.on(change.from, change.draw)
-  }
+  for change in changes { after += change.effect() }
 
   after.spread()
 }

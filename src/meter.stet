@@ -1,16 +1,18 @@
-// Follows the loads on a row while steps are tried and taken back.
+// Follows the loads on a row while its servers are moved, unplugged and plugged in, so that a
+// search can try something and take it back.
 import ./load { Load }
 import ./rewiring { Change }
 import ./row { Rack, Reading }
-import ./steps { Action }
 
-// `peaks` has what each rack's heaviest phase carried before the work began, and `overload` is how
-// far the racks are above those, in all. `work` counts the steps that have been tested, applied or
-// undone.
+// `peak` is what the rack's heaviest phase carried before the work began, and `overload` is how far
+// the rack is above that now.
+data RackMeter { load: Load, peak: F64, overload: F64 = 0 }
+
+// `overload` is that of all the racks together. `work` counts the steps that have been tested, made
+// or taken back, which is what a search's budget is spent on.
 pub type Meter {
   rating: F64,
-  peaks: List<F64>,
-  racks: List<Load>,
+  racks: List<RackMeter>,
   pub readonly row: Load,
   pub readonly overload: F64 = 0,
   pub readonly work: Int = 0,
@@ -20,8 +22,11 @@ pub fn Meter.new(racks: [Rack], rating: Reading) -> Meter {
   loads = racks.map(rack => Load.of_rack(rack))
   var total = Load {}
   for each in loads { total += each }
-  peaks = loads.map(each => each.heaviest())
-  Meter { rating: load.milliamps(rating), peaks, racks: loads, row: total }
+  Meter {
+    rating: load.milliamps(rating),
+    racks: loads.map(each => RackMeter { load: each, peak: each.heaviest() }),
+    row: total,
+  }
 }
 
 // Whether it's safe to put the server on its new phase now.
@@ -31,30 +36,24 @@ pub fn Meter.has_room(edit self, change: Change) -> Bool {
 }
 
 pub fn Meter.rack_has_room(self, change: Change) -> Bool {
-  @racks[change.rack].at(change.to) + load.milliamps(change.draw) <= @peaks[change.rack]
+  rack = @racks[change.rack]
+  rack.load.at(change.to) + load.milliamps(change.draw) <= rack.peak
 }
 
-fn Meter.over_peak(self, rack: Size) -> F64 { max(@racks[rack].heaviest() - @peaks[rack], 0) }
+pub fn Meter.move(edit self, change: Change) { @add(change.rack, change.effect()) }
 
-pub fn Meter.apply(edit self, action: Action, change: Change) {
-  @add(change.rack, effect(action, change))
+pub fn Meter.unplug(edit self, change: Change) {
+  @add(change.rack, -Load.on(change.from, change.draw))
 }
 
-pub fn Meter.undo(edit self, action: Action, change: Change) {
-  @add(change.rack, -effect(action, change))
-}
+pub fn Meter.plug(edit self, change: Change) { @add(change.rack, Load.on(change.to, change.draw)) }
 
-fn Meter.add(edit self, rack: Size, difference: Load) {
-  @overload -= @over_peak(rack)
-  @racks[rack] += difference
-  @overload += @over_peak(rack)
+fn Meter.add(edit self, at: Size, difference: Load) {
+  edit rack = @racks[at]
+  rack.load += difference
+  overload = max(rack.load.heaviest() - rack.peak, 0)
+  @overload += overload - rack.overload
+  rack.overload = overload
   @row += difference
   @work += 1
-}
-
-fn effect(action: Action, change: Change) -> Load {
-  var difference = Load {}
-  if action.takes_off { difference -= Load.on(change.from, change.draw) }
-  if action.puts_on { difference += Load.on(change.to, change.draw) }
-  difference
 }

@@ -71,9 +71,9 @@ fn Search.add_moves(edit self, edit ranking: Ranking, from: Int, count: Int) {
       if to == @servers[at].home { continue }
       change = @servers[at].change_to(to)
       @chosen.push(change)
-      @trial.apply(:move, change)
+      @trial.move(change)
       @add_moves(edit ranking, at + 1, count - 1)
-      @trial.undo(:move, change)
+      @trial.move(change.reversed())
       _ = @chosen.pop()
     }
   }

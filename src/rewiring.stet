@@ -1,6 +1,7 @@
 // What the searches over a whole row share. Each looks for an allowed wiring that meets the limits,
 // and answers with the changes that lead to it. last_resort.stet and fewest.stet say which runs
 // when.
+import ./load { Load }
 import ./row { Phase, Rack, Reading, Wiring }
 import ./searched { Searched }
 
@@ -17,6 +18,12 @@ pub data Change { rack: Size, server: Size, draw: Reading, from: Phase, to: Phas
 pub fn Movable.change_to(self, to: Phase) -> Change {
   Change { rack: @rack, server: @server, draw: @draw, from: @home, to }
 }
+
+// The change that takes this one back.
+pub fn Change.reversed(self) -> Change { Change { ..self, from: @to, to: @from } }
+
+// What the change adds to its rack's load, and to the row's.
+pub fn Change.effect(self) -> Load { Load.on(@to, @draw) - Load.on(@from, @draw) }
 
 // Every server that may move, in the row's order.
 pub fn movable(searches: [Searched]) -> List<Movable> {

@@ -45,9 +45,9 @@ fn try_every_sequence(edit meter: Meter, changes: [Change], max_waits: Int) -> S
       if set.count_ones() != waits { continue }
       var sequence = Sequence { waiting: members(changes, set), moving: [] }
       var seen = List.filled(sets, false)
-      for change in sequence.waiting { meter.apply(:unplug, change) }
+      for change in sequence.waiting { meter.unplug(change) }
       is_found = move_the_rest(edit meter, changes, set, edit seen, edit sequence.moving)
-      for change in sequence.waiting { meter.undo(:unplug, change) }
+      for change in sequence.waiting { meter.plug(change.reversed()) }
       if is_found { found.push(sequence) }
     }
 
@@ -81,10 +81,10 @@ fn move_the_rest(
   for at, change in changes {
     next = done | (1 << at)
     if seen[next] or not meter.has_room(change) { continue }
-    meter.apply(:move, change)
+    meter.move(change)
     moving.push(change)
     is_found = move_the_rest(edit meter, changes, next, edit seen, edit moving)
-    meter.undo(:move, change)
+    meter.move(change.reversed())
     if is_found { return true }
     _ = moving.pop()
   }
@@ -113,7 +113,7 @@ fn work_through(edit meter: Meter, changes: [Change]) -> Sequence {
     var blocked = List<Change>()
     for change in left {
       if meter.has_room(change) {
-        meter.apply(:move, change)
+        meter.move(change)
         sequence.moving.push(change)
       } else {
         blocked.push(change)
@@ -122,15 +122,15 @@ fn work_through(edit meter: Meter, changes: [Change]) -> Sequence {
 
     if blocked.size == left.size {
       change = blocked.remove(find_deadlocked(meter, blocked))
-      meter.apply(:unplug, change)
+      meter.unplug(change)
       sequence.waiting.push(change)
     }
 
     left = blocked
   }
 
-  for change in sequence.moving { meter.undo(:move, change) }
-  for change in sequence.waiting { meter.undo(:unplug, change) }
+  for change in sequence.moving { meter.move(change.reversed()) }
+  for change in sequence.waiting { meter.plug(change.reversed()) }
   sequence
 }
 

@@ -1,4 +1,5 @@
 // The steps of a work order.
+import ./meter { Meter }
 import ./rewiring { Change }
 
 // A change takes one move, or else an unplug and a later plug.
@@ -18,5 +19,13 @@ pub fn Step.reversed(self) -> Step {
     :plug => :unplug
   }
 
-  Step { action, change: Change { ..@change, from: @change.to, to: @change.from } }
+  Step { action, change: @change.reversed() }
+}
+
+pub fn Step.apply(self, edit meter: Meter) {
+  match @action {
+    :move => meter.move(@change)
+    :unplug => meter.unplug(@change)
+    :plug => meter.plug(@change)
+  }
 }

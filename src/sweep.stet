@@ -73,10 +73,7 @@ pub fn best_changes(
 }
 
 fn ways_to_wire(server: Movable) -> List<Way> {
-  Phase.all.map(to => Way {
-    change: Load.on(to, server.draw) - Load.on(server.home, server.draw),
-    moves: Int(to != server.home),
-  })
+  Phase.all.map(to => Way { change: server.change_to(to).effect(), moves: Int(to != server.home) })
 }
 
 fn SweptRack.changes_for(self, way: Int) -> List<Change> {

@@ -67,11 +67,11 @@ fn Draft.work(self, ranking: Ranking) -> Int { @meter.work + ranking.meter.work 
 
 // Takes up to `count` of a plan's changes, at random.
 fn Draft.start_from(edit self, plan: [Change], count: Int) {
-  for change in @changes { @meter.undo(:move, change) }
+  for change in @changes { @meter.move(change.reversed()) }
   @changes = plan.filter(change => change.draw > 0)
   @rng.shuffle(edit @changes)
   @changes.truncate(count)
-  for change in @changes { @meter.apply(:move, change) }
+  for change in @changes { @meter.move(change) }
 
   @picks = @changes.map(change => {
     @positions.get((change.rack, change.server))
@@ -133,10 +133,10 @@ fn Draft.pick_near(edit self, at: Int) -> Int {
 }
 
 fn Draft.set_move(edit self, slot: Int, at: Int, to: Phase) {
-  @meter.undo(:move, @changes[slot])
+  @meter.move(@changes[slot].reversed())
   @is_picked[@picks[slot]] = false
   @picks[slot] = at
   @is_picked[at] = true
   @changes[slot] = @servers[at].change_to(to)
-  @meter.apply(:move, @changes[slot])
+  @meter.move(@changes[slot])
 }

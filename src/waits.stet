@@ -60,12 +60,12 @@ fn Timeline.join_needless_waits(edit self) -> Bool {
 
 fn Timeline.seek(edit self, position: Int) {
   while @done < position {
-    @meter.apply(@steps[@done].action, @steps[@done].change)
+    @steps[@done].apply(edit @meter)
     @done += 1
   }
 
   while @done > position {
     @done -= 1
-    @meter.undo(@steps[@done].action, @steps[@done].change)
+    @steps[@done].reversed().apply(edit @meter)
   }
 }
