@@ -1,7 +1,6 @@
 import ./exhaustive
-import ./protocol
-import ./row { Amps, Rack, Reading, Server }
-import ./samples { peak, rack_of, spread, totals }
+import ./row { Rack, Server }
+import ./samples { idle, limits_of, peak, rack_of, reading, spread, timed_out, totals }
 
 // A row of racks whose searches propose no moves. A fifth of the servers are fixed, and some are
 // off.
@@ -10,15 +9,15 @@ fn random_row(edit rng: random.Rng, racks: Size, servers: Size) -> List<Searched
   for _ in 0..racks {
     var rack = Rack { name: "r", servers: [] }
     for at in 0..servers {
-      draw = Reading(Amps.units(if rng.below(8) == 0 { 0 } else { 100 * rng.between(6, 30) }))
+      draw = reading(if rng.below(8) == 0 { 0 } else { 100 * rng.between(6, 30) })
       phase = Phase.all[rng.below(3)]
       rack.servers.push(Server { name: "s{at}", draw, phase, is_fixed: rng.below(5) == 0 })
     }
 
-    searches.push(Searched(rack, :exited(0), protocol.write_plans([rack.wiring()])))
+    searches.push(idle(rack))
   }
 
-  searches + [Searched(rack_of("{racks}A 1B"), :timed_out, "")]
+  searches + [timed_out("{racks}A 1B")]
 }
 
 // Checks that the changes are allowed and meet the limits, and returns their moves and their
@@ -49,10 +48,7 @@ test "whatever is found, however hastily, is allowed and meets the limits" (seed
   (racks, servers) = (rng.between(1, 6), rng.between(1, 8))
   searches = random_row(edit rng, racks, servers)
   total = searches.sum(search => search.rack.servers.sum(server => server.draw.units))
-  breaker = Limits {
-    rating: Reading(Amps.units(total / 3 + rng.below(2000))),
-    balance: Reading(Amps.units(rng.below(3000))),
-  }
+  breaker = limits_of(total / 3 + rng.below(2000), rng.below(3000))
 
   if best_changes(searches, breaker, tries_per_stage: 3) is some(changes) {
     _ = judge(searches, changes, breaker)
@@ -70,7 +66,5 @@ test "a row that's small enough to try in full gets as good a plan" {
 }
 
 test "a row with nothing worth moving gets no plan" {
-  rack = rack_of("1A! 0A 0B")
-  search = Searched(rack, :exited(0), protocol.write_plans([rack.wiring()]))
-  expect best_changes([search], Limits { rating: 1, balance: 0 }) is none
+  expect best_changes([idle(rack_of("1A! 0A 0B"))], Limits { rating: 1, balance: 0 }) is none
 }

@@ -1,12 +1,10 @@
-import ./protocol
 import ./row { Reading }
-import ./samples { rack_of }
+import ./samples { idle, rack_of }
 
 // A rack with 8, 5 and 5 A that may all move, beside one that's all fixed.
 fn row_beside(fixed: Str, code: Int = 0) -> List<Searched> {
-  [rack_of("1A 1B 1C ".repeat(5) + "1A ".repeat(3)), rack_of(fixed)].map(rack => {
-    Searched(rack, :exited(code), protocol.write_plans([rack.wiring()]))
-  })
+  racks = [rack_of("1A 1B 1C ".repeat(5) + "1A ".repeat(3)), rack_of(fixed)]
+  racks.map(rack => idle(rack, :exited(code)))
 }
 
 test "limits are ruled out when they're a milliamp tighter than split draws could meet" {

@@ -2,8 +2,8 @@
 // report, and expects every line to be true of the row in front of it.
 import random
 import ./jobs { Job, Plugs, loads_of }
-import ./row { Amps, Phase, Rack, Reading, Server }
-import ./samples { peak, spread, totals }
+import ./row { Phase, Rack, Server }
+import ./samples { peak, reading, spread, totals }
 
 // `racks` is the row after the moves, and `failed` has the positions of the racks listed as failed.
 pub data Outcome { racks: List<Rack>, failed: List<Int>, is_ok: Bool }
@@ -131,7 +131,7 @@ fn Page.follow_work_order(
   has_back_out: Bool,
 ) -> List<Rack> {
   if @next_after("Work order: do these steps in order.") is none { return copy before }
-  job = Job { before, after: [], rating: Reading(Amps.units(rating)) }
+  job = Job { before, after: [], rating: reading(rating) }
   var plugs = jobs.plugs_of(before), stops = List<Plugs>()
   while @follow_step("Step {stops.size + 1}", job, before, edit plugs) { stops.push(plugs) }
 
@@ -261,7 +261,7 @@ pub fn awkward_row(edit rng: random.Rng) -> List<Rack> {
 
     var servers = List<Server>()
     for name in some_names(edit rng, 4) {
-      draw = Reading(Amps.units(rng.below(scale)))
+      draw = reading(rng.below(scale))
       servers.push(Server {
         name,
         draw,

@@ -1,13 +1,7 @@
 import random
 import ./jobs { Job, loads_of }
-import ./protocol
-import ./row { Amps, Phase, Reading, Server }
-import ./samples { every_wiring, peak, rack_of, spread }
-
-// A search that proposes no moves, so that its plans are no help.
-fn idle(rack: Rack) -> Searched {
-  Searched(rack, :exited(0), protocol.write_plans([rack.wiring()]))
-}
+import ./row { Phase, Reading, Server }
+import ./samples { every_wiring, idle, limits_of, peak, rack_of, reading, spread }
 
 // Each draw is from 0 to `most` steps of so many milliamps. Some servers are fixed, and some
 // searches fail.
@@ -24,7 +18,7 @@ fn random_row(
       name: "r",
       servers: List.filled_by(servers, at => Server {
         name: "s{at}",
-        draw: Reading(Amps.units(rng.between(0, most) * step)),
+        draw: reading(rng.between(0, most) * step),
         phase: Phase.all[rng.below(3)],
         is_fixed: rng.below(6) == 0,
       }),
@@ -61,7 +55,7 @@ fn fits(racks: [Rack], breaker: Limits) -> Bool {
 // The limits are right at the loads of these racks.
 fn limits_at(racks: [Rack]) -> Limits {
   loads = loads_of(racks)
-  Limits { rating: Reading(Amps.units(peak(loads))), balance: Reading(Amps.units(spread(loads))) }
+  limits_of(peak(loads), spread(loads))
 }
 
 fn moves_in(searches: [Searched], racks: [Rack]) -> Int {
@@ -198,7 +192,7 @@ fn full_rack(edit rng: random.Rng) -> Rack {
     smaller = 500 * rng.between(4, 9)
     servers = List.filled_by(30, at => Server {
       name: "s{at}",
-      draw: Reading(Amps.units(smaller + 500 * rng.below(2))),
+      draw: reading(smaller + 500 * rng.below(2)),
       phase: Phase.all[at % 3],
       is_fixed: false,
     })
@@ -247,7 +241,7 @@ test "twelve like racks that have little room get at most two moves more than th
   ends = reached_by(rack, 12).map((loads, moves) => (spread([loads.0, loads.1, loads.2]), moves))
   (least, _) = ends.min() else panic("it may stay as it is")
   balance = least + (12 * spread(loads_of([rack])) - least) * rng.between(1, 6) / 10
-  breaker = Limits { rating: 1000, balance: Reading(Amps.units(balance)) }
+  breaker = Limits { rating: 1000, balance: reading(balance) }
   fewest = ends.filter(end => end.0 <= balance).map(end => end.1).min() else panic("the least fits")
 
   plan = improve(merge.merge(searches, breaker), searches, breaker, budget: default_budget / 10)

@@ -1,4 +1,5 @@
 import random
+import ./samples { reading }
 
 const header = "rack,server,amps,phase,fixed\n"
 
@@ -143,7 +144,7 @@ test "every line of a valid file becomes one server, in its own rack" (
       expected.first_where(each => each.name == listed.rack.text) else panic("it was added")
     rack.servers.push(Server {
       name: listed.server.text,
-      draw: Reading(Amps.units(listed.milliamps)),
+      draw: reading(listed.milliamps),
       phase: listed.phase,
       is_fixed: listed.is_fixed,
     })

@@ -1,8 +1,8 @@
 // Rewiring jobs for the tests, and a slow model of the ticket's safe steps. It adds up every load
 // afresh, and shares no code with the program.
 import random
-import ./row { Amps, Phase, Rack, Reading, Server }
-import ./samples { peak, rack_of, totals, wiring_of }
+import ./row { Phase, Rack, Reading, Server }
+import ./samples { peak, rack_of, reading, totals, wiring_of }
 import ./steps { Step }
 
 // `after` is an allowed wiring of `before`, and is within the rating.
@@ -41,7 +41,7 @@ pub fn random_job(edit rng: random.Rng, racks: Int, servers: Int) -> Job {
     after.push(rewired)
   }
 
-  rating = Reading(Amps.units(peak(loads_of(after)) + 1000 * rng.below(2)))
+  rating = reading(peak(loads_of(after)) + 1000 * rng.below(2))
   Job { before, after, rating }
 }
 

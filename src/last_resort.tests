@@ -1,20 +1,19 @@
 import random
 import ./jobs { loads_of }
-import ./protocol
-import ./row { Amps, Phase, Reading, Server }
-import ./samples { peak, spread }
+import ./row { Phase, Server }
+import ./samples { idle, peak, reading, spread }
 
 // Adds servers with uneven draws, which come to a little under `total` milliamps.
 fn add_servers(edit rng: random.Rng, edit rack: Rack, count: Int, total: Int, phase: Phase) {
   shares = List.filled_by(count, _ => rng.between(60, 140))
   for share in shares {
-    draw = Reading(Amps.units(total * share / shares.sum()))
+    draw = reading(total * share / shares.sum())
     rack.servers.push(Server { name: "s{rack.servers.size}", draw, phase, is_fixed: false })
   }
 }
 
 fn fixed(milliamps: Int, phase: Phase) -> Server {
-  Server { name: "on {phase.label}", draw: Reading(Amps.units(milliamps)), phase, is_fixed: true }
+  Server { name: "on {phase.label}", draw: reading(milliamps), phase, is_fixed: true }
 }
 
 // A rack with two full phases, and another allowed wiring of it, which may be many moves away.
@@ -50,8 +49,8 @@ test "a large row gets a plan when an allowed wiring fits with room to spare" {
   goal = loads_of(pairs.map(pair => pair.1))
   store = Rack { name: "store", servers: phases.map(on => fixed(peak(goal) - goal[Int(on)], on)) }
   racks = pairs.map(pair => pair.0) + [store]
-  searches = racks.map(rack => Searched(rack, :exited(0), protocol.write_plans([rack.wiring()])))
-  breaker = Limits { rating: Reading(Amps.units(peak(goal) + 500)), balance: 1 }
+  searches = racks.map(rack => idle(rack))
+  breaker = Limits { rating: reading(peak(goal) + 500), balance: 1 }
 
   :found(after) = find(searches, breaker) else panic("there's a wiring that fits")
   expect peak(loads_of(after)) <= breaker.rating.units and spread(loads_of(after)) <= 1000

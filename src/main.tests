@@ -4,7 +4,7 @@ import random
 import server/scenarios { CommandResult, run_command, start_command }
 import ./electrician { amps_text }
 import ./row { Amps }
-import ./samples { rack_of }
+import ./samples { limits_of, printing, rack_of, reading }
 
 // Runs a test's commands on a machine that has this text in row.csv.
 fn with_file(file: Str, scene: fn()) {
@@ -612,7 +612,7 @@ test "for any file, --back-out changes nothing else" (seed: u64) with scenarios 
   var rng = random.new(seed)
   racks = electrician.awkward_row(edit rng)
   (rating, balance) = electrician.limits_for(edit rng, racks)
-  _ = added_by_back_out(racks, Reading(Amps.units(rating)), Reading(Amps.units(balance)))
+  _ = added_by_back_out(racks, reading(rating), reading(balance))
 }
 
 test "a rack whose search fails stays as it is, and the rest are planned" with scenarios {
@@ -713,14 +713,10 @@ test "for any file, carrying out what's printed gives the merged plan" (seed: u6
   options =
     "--rating {amps_text(rating)} --balance-limit {amps_text(balance)} --jobs {1 + rng.below(4)}"
 
-  breaker = Limits { rating: Reading(Amps.units(rating)), balance: Reading(Amps.units(balance)) }
+  breaker = limits_of(rating, balance)
   searches = List.filled_by(racks.size, at => {
     plans = search.propose(racks[at], breaker.rack_tolerance(racks), breaker.rack_headroom(racks))
-    Searched(
-      racks[at],
-      if at < hung { :timed_out } else { :exited(0) },
-      protocol.write_plans(plans),
-    )
+    printing(racks[at], plans, if at < hung { :timed_out } else { :exited(0) })
   })
 
   plan = merge.merge(searches, breaker)

@@ -1,16 +1,10 @@
 import random
-import ./protocol
 import ./row { Amps, Reading }
 import ./samples {
-  Sample, every_wiring, move_count, peak, rack_from, rack_of, spread, totals, wiring_of,
+  Sample, every_wiring, idle, limits_of, move_count, peak, printing, proposing, rack_from, reading,
+  spread, timed_out, totals, wiring_of,
 }
 import ./search
-
-fn proposing(servers: Str, plans: [Str]) -> Searched {
-  Searched(rack_of(servers), :exited(0), protocol.write_plans(plans.map(plan => wiring_of(plan))))
-}
-
-fn timed_out(servers: Str) -> Searched { Searched(rack_of(servers), :timed_out, "") }
 
 // The verdict and each rack's phases, as in "within_limits AB CC".
 fn merged(searches: [Searched], rating: Reading, balance: Reading) -> Text {
@@ -120,7 +114,7 @@ test "with real searches, the plan is a choice of their plans whenever one fits"
   for at, rack in racks {
     plans = search.propose(rack, limits.rack_tolerance(racks), limits.rack_headroom(racks))
     code = if sample[at].search_fails { 1 } else { 0 }
-    searches.push(Searched(rack, :exited(code), protocol.write_plans(plans)))
+    searches.push(printing(rack, plans, :exited(code)))
 
     var offered: List<Wiring> = [rack.wiring()]
     if code == 0 { offered.append(plans) }
@@ -177,7 +171,7 @@ fn every_candidate(searches: [Searched]) -> List<Candidate> {
 fn careless_search(edit rng: random.Rng, milliamps: Int) -> Searched {
   var rack = Rack { name: "r", servers: [] }
   for at in 0..=rng.below(3) {
-    draw = Reading(Amps.units(rng.below(6) * milliamps))
+    draw = reading(rng.below(6) * milliamps)
     phase = row.Phase.all[rng.below(3)]
     rack.servers.push(row.Server { name: "s{at}", draw, phase, is_fixed: rng.below(5) == 0 })
   }
@@ -191,7 +185,7 @@ fn careless_search(edit rng: random.Rng, milliamps: Int) -> Searched {
     }))
   }
 
-  Searched(rack, :exited(0), protocol.write_plans(plans))
+  printing(rack, plans)
 }
 
 test "whatever the searches offer, the plan is the best choice of whole plans" (seed: u64) {
@@ -204,10 +198,7 @@ test "whatever the searches offer, the plan is the best choice of whole plans" (
   // The limits are right at one candidate's loads, or a milliamp too tight for it.
   target = candidates[rng.below(candidates.size)].loads
   (under_rating, under_balance) = each((0, 0), (1, 0), (0, 1))
-  limits = Limits {
-    rating: Reading(Amps.units(max(peak(target) - under_rating, 0))),
-    balance: Reading(Amps.units(max(spread(target) - under_balance, 0))),
-  }
+  limits = limits_of(max(peak(target) - under_rating, 0), max(spread(target) - under_balance, 0))
 
   fitting = candidates.filter(candidate => fits(candidate.loads, limits))
   plan = merge(searches, limits)
@@ -280,7 +271,7 @@ fn expect_best_allowed(plan: Plan, searches: [Searched], limits: Limits) {
 // A search that fails, or else proposes no moves, so that its plans are no help.
 fn idle_search(edit rng: random.Rng, milliamps: Int) -> Searched {
   rack = careless_search(edit rng, milliamps).rack
-  Searched(rack, :exited(Int(rng.below(5) == 0)), protocol.write_plans([rack.wiring()]))
+  idle(rack, :exited(Int(rng.below(5) == 0)))
 }
 
 test "a small row gets the best allowed wiring, and NO PLAN only if there's none" (seed: u64) {
@@ -294,10 +285,8 @@ test "a small row gets the best allowed wiring, and NO PLAN only if there's none
   evenest = allowed.min_by(loads => spread(loads)) else panic("it may stay as it is")
   for target in [evenest, allowed[rng.below(allowed.size)]] {
     for (under_rating, under_balance) in [(0, 0), (1, 0), (0, 1)] {
-      limits = Limits {
-        rating: Reading(Amps.units(max(peak(target) - under_rating, 0))),
-        balance: Reading(Amps.units(max(spread(target) - under_balance, 0))),
-      }
+      limits =
+        limits_of(max(peak(target) - under_rating, 0), max(spread(target) - under_balance, 0))
 
       expect_best_allowed(merge(searches, limits), searches, limits)
     }

@@ -1,19 +1,14 @@
 import exec
 import random
 import ./electrician
-import ./protocol
-import ./row { Phase, Reading, Wiring }
-import ./samples { rack_of, wiring_of }
+import ./row { Phase, Wiring }
+import ./samples { idle, limits_of, printing, proposing, rack_of, wiring_of }
 
 const breaker = Limits { rating: 20, balance: 2.5 }
 
-fn proposing(rack: Rack, plans: [Str]) -> Searched {
-  Searched(rack, :exited(0), protocol.write_plans(plans.map(plan => wiring_of(plan))))
-}
-
 test "the report has the moves, the loads, the failures and the verdict" {
   searches = [
-    proposing(rack_of("10.5A 10A 9C!", "r1"), ["ABC"]),
+    proposing("10.5A 10A 9C!", ["ABC"], "r1"),
     Searched(rack_of("0.25C", "r2"), :killed(11), ""),
   ]
 
@@ -44,10 +39,10 @@ test "the report has the moves, the loads, the failures and the verdict" {
 
 test "a rack's heading says what became of its plan" {
   rack = rack_of("1A 1A")
-  search = proposing(rack, ["AB", "CB"])
+  search = proposing("1A 1A", ["AB", "CB"])
   expect summary(search, rack) == "no moves (1 proposed, but left out)"
   expect summary(search, rack_of("1C 1B")) == "2 moves (a fallback plan, to suit the row)"
-  expect summary(proposing(rack, ["AA"]), rack) == "no moves"
+  expect summary(idle(rack), rack) == "no moves"
 }
 
 test "giving up is told apart from ruling every wiring out" {
@@ -66,10 +61,7 @@ test "with no plan, a search that failed in any way is the reason given" {
     (:not_runnable, ""),
     (:exited(0), "?"),
   )
-  searches = [
-    proposing(rack_of("30A"), ["B"]),
-    Searched(rack_of(each("1A", "1A!")), status, output),
-  ]
+  searches = [proposing("30A", ["B"]), Searched(rack_of(each("1A", "1A!")), status, output)]
   plan = Plan { verdict: each(:impossible, :gave_up), racks: searches.map(search => search.rack) }
   expect Report(searches, plan, breaker, has_work_order: each(false, true)).text().lines().last()
     == "NO PLAN: none was found, but a search failed, so another run may find one. Keep the "
@@ -79,7 +71,7 @@ test "with no plan, a search that failed in any way is the reason given" {
 test "a name can't forge a line of the report" {
   var rack = rack_of("1A", "r\nOK")
   rack.servers[0].name = "s\n  move db"
-  searches = [proposing(rack, ["B"]), Searched(rack, :timed_out, "")]
+  searches = [printing(rack, [wiring_of("B")]), Searched(rack, :timed_out, "")]
   plan = Plan { verdict: :within_limits, racks: [rack.rewired([:b]), rack] }
   report = Report(searches, plan, breaker).text()
   expect report.count("\nOK") == 1 and report.count("\n  move") == 1
@@ -99,17 +91,11 @@ test "carrying out the printed moves gives the plan and the printed loads" (seed
     }
 
     if plans.is_empty() { failed.push(at) }
-    searches.push(
-      Searched(
-        rack,
-        if plans.is_empty() { :timed_out } else { :exited(0) },
-        protocol.write_plans(plans),
-      )
-    )
+    searches.push(printing(rack, plans, if plans.is_empty() { :timed_out } else { :exited(0) }))
   }
 
   (rating, balance) = electrician.limits_for(edit rng, racks)
-  limits = Limits { rating: Reading(Amps.units(rating)), balance: Reading(Amps.units(balance)) }
+  limits = limits_of(rating, balance)
   plan = merge.merge(searches, limits)
   (has_work_order, has_back_out) = each((false, false), (true, false), (true, true))
   report = Report(searches, plan, limits, has_work_order, has_back_out).text()

@@ -1,8 +1,7 @@
 import random
-import ./limits { Limits }
-import ./row { Reading }
 import ./samples {
-  Sample, SmallDraw, every_wiring, move_count, peak, rack_from, rack_of, spread, totals, wiring_of,
+  Sample, SmallDraw, every_wiring, limits_of, move_count, peak, rack_from, rack_of, spread, totals,
+  wiring_of,
 }
 
 type SmallRack = List<Sample> where it.size <= 7
@@ -90,10 +89,7 @@ test "a lone rack is offered a plan for any limits that it can meet without harm
     lowest = loads.min_by(each => (peak(each), spread(each))) else panic("it may stay as it is")
 
     for target in [lowest, loads[rng.below(loads.size)]] {
-      limits = Limits {
-        rating: Reading(Amps.units(peak(target))),
-        balance: Reading(Amps.units(spread(target))),
-      }
+      limits = limits_of(peak(target), spread(target))
 
       plans = propose(rack, limits.rack_tolerance([rack]), limits.rack_headroom([rack]))
       expect plans.any(plan => {

@@ -1,9 +1,8 @@
 import random
 import ./exhaustive
 import ./jobs { loads_of }
-import ./protocol
-import ./row { Amps, Rack, Reading, Server }
-import ./samples { peak, rack_of, spread }
+import ./row { Rack, Server }
+import ./samples { idle, limits_of, peak, rack_of, reading, spread }
 
 // Some servers are fixed, some draw nothing, and some searches fail.
 fn random_row(edit rng: random.Rng, racks: Int, servers: Int) -> List<Searched> {
@@ -14,15 +13,13 @@ fn random_row(edit rng: random.Rng, racks: Int, servers: Int) -> List<Searched> 
       name: "r",
       servers: List.filled_by(servers, at => Server {
         name: "s{at}",
-        draw: Reading(Amps.units(rng.below(12) * step)),
+        draw: reading(rng.below(12) * step),
         phase: Phase.all[rng.below(3)],
         is_fixed: rng.below(6) == 0,
       }),
     }
 
-    searches.push(
-      Searched(rack, :exited(Int(rng.below(8) == 0)), protocol.write_plans([rack.wiring()]))
-    )
+    searches.push(idle(rack, :exited(Int(rng.below(8) == 0))))
   }
 
   searches
@@ -30,10 +27,7 @@ fn random_row(edit rng: random.Rng, racks: Int, servers: Int) -> List<Searched> 
 
 fn random_limits(edit rng: random.Rng, searches: [Searched]) -> Limits {
   total = loads_of(searches.map(search => search.rack)).sum()
-  Limits {
-    rating: Reading(Amps.units(total / 3 + rng.below(total / 4 + 1))),
-    balance: Reading(Amps.units(rng.below(total / 4 + 1))),
-  }
+  limits_of(total / 3 + rng.below(total / 4 + 1), rng.below(total / 4 + 1))
 }
 
 // Checks that the changes are allowed and meet the limits.
@@ -84,7 +78,5 @@ test "whatever is found, however hastily, is allowed and meets the limits" (seed
 }
 
 test "a row with nothing worth moving gets no plan" {
-  rack = rack_of("1A! 0A 0B")
-  search = Searched(rack, :exited(0), protocol.write_plans([rack.wiring()]))
-  expect best_changes([search], Limits { rating: 1, balance: 0 }) is none
+  expect best_changes([idle(rack_of("1A! 0A 0B"))], Limits { rating: 1, balance: 0 }) is none
 }

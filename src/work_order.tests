@@ -1,6 +1,6 @@
 import random
 import ./jobs { Job, job_of, random_job }
-import ./samples
+import ./samples { reading }
 import ./steps { Action }
 
 fn steps_for(job: Job) -> List<Step> { propose(job.before, job.after, job.rating) }
@@ -88,7 +88,7 @@ test "a back-out may bring a phase back to the rating, but not a milliamp over" 
 
 test "a back-out is safe from any step, unless the row was over the rating" (seed: u64) {
   var rng = random.new(seed), job = random_job(edit rng, 3, 3)
-  heaviest = Reading(Amps.units(samples.peak(jobs.loads_of(job.before))))
+  heaviest = reading(samples.peak(jobs.loads_of(job.before)))
   if each(false, true) { job.rating = max(job.rating, heaviest) }
 
   found = back_out_for(job)
