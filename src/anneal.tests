@@ -1,6 +1,7 @@
 import ./exhaustive
+import ./model { expect_sound }
 import ./row { Rack, Server }
-import ./samples { idle, limits_of, peak, rack_of, reading, spread, timed_out, totals }
+import ./samples { idle, limits_of, rack_of, reading, timed_out }
 
 // A row of racks whose searches propose no moves. A fifth of the servers are fixed, and some are
 // off.
@@ -20,29 +21,6 @@ fn random_row(edit rng: random.Rng, racks: Size, servers: Size) -> List<Searched
   searches + [timed_out("{racks}A 1B")]
 }
 
-// Checks that the changes are allowed and meet the limits, and returns their moves and their
-// spread.
-fn judge(searches: [Searched], changes: [Change], breaker: Limits) -> (Int, Int) {
-  var loads = [0; 3], moves = 0
-  for rack, search in searches {
-    var wiring = search.rack.wiring()
-    for change in changes.filter(each => each.rack == rack) {
-      server = search.rack.servers[change.server]
-      expect not server.is_fixed and search.outcome is not :timed_out and server.draw > 0
-      wiring[change.server] = change.to
-    }
-
-    after = totals(search.rack, wiring)
-    expect peak(after) <= peak(totals(search.rack, search.rack.wiring()))
-    for at, load in after { loads[at] += load }
-    moves += samples.move_count(search.rack, wiring)
-  }
-
-  expect moves == changes.size
-  expect peak(loads) <= breaker.rating.units and spread(loads) <= breaker.balance.units
-  (moves, spread(loads))
-}
-
 test "whatever is found, however hastily, is allowed and meets the limits" (seed: u64) {
   var rng = random.new(seed)
   (racks, servers) = (rng.between(1, 6), rng.between(1, 8))
@@ -51,7 +29,7 @@ test "whatever is found, however hastily, is allowed and meets the limits" (seed
   breaker = limits_of(total / 3 + rng.below(2000), rng.below(3000))
 
   if best_changes(searches, breaker, tries_per_stage: 3) is some(changes) {
-    _ = judge(searches, changes, breaker)
+    _ = expect_sound(searches, changes, breaker)
   }
 }
 
@@ -61,8 +39,8 @@ test "a row that's small enough to try in full gets as good a plan" {
   breaker = Limits { rating: 100, balance: 0.5 }
   found = best_changes(searches, breaker, tries_per_stage: 300)
   best = exhaustive.best_changes(searches, breaker)
-  expect found.map(changes => judge(searches, changes, breaker))
-    == best.map(changes => judge(searches, changes, breaker))
+  expect found.map(changes => expect_sound(searches, changes, breaker))
+    == best.map(changes => expect_sound(searches, changes, breaker))
 }
 
 test "a row with nothing worth moving gets no plan" {

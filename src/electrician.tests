@@ -1,9 +1,10 @@
 // Reads a printed report and carries it out, as an electrician would. It shares no code with the
 // report, and expects every line to be true of the row in front of it.
 import random
-import ./jobs { Job, Plugs, loads_of }
+import ./jobs { Job, Plugs }
+import ./model { loads_of, move_count, peak, spread, totals }
 import ./row { Phase, Rack, Server }
-import ./samples { peak, reading, spread, totals }
+import ./samples { reading, wiring_of }
 
 // `racks` is the row after the moves, and `failed` has the positions of the racks listed as failed.
 pub data Outcome { racks: List<Rack>, failed: List<Int>, is_ok: Bool }
@@ -86,7 +87,7 @@ fn make_move(edit rack: Rack, line: Str) {
   edit server =
     rack.servers.first_where(each => "{label(each.name)} " == name) else panic("it's there")
 
-  to = samples.wiring_of(details.last_bytes(1))[0]
+  to = wiring_of(details.last_bytes(1))[0]
   from = "ABC"[Int(server.phase)..Int(server.phase) + 1]
   expect details.starts_with("{amps_text(server.draw.units)} A) from phase {from} to ")
   expect not server.is_fixed and to != server.phase
@@ -101,7 +102,7 @@ fn do_step(job: Job, start: [Rack], edit plugs: Plugs, rack: Int, line: Str) {
   servers = start[rack].servers
   at = servers.find_where(each => "{label(each.name)} " == name) else panic("it's there")
   (draw, from) = (amps_text(servers[at].draw.units), servers[at].phase)
-  to = if verb == "unplug" { none } else { some(samples.wiring_of(details.last_bytes(1))[0]) }
+  to = if verb == "unplug" { none } else { some(wiring_of(details.last_bytes(1))[0]) }
   expect details == match (verb, to) {
     ("move", some(phase)) => "{draw} A) from phase {from.label} to {phase.label}"
     ("plug", some(phase)) => "{draw} A) into phase {phase.label}"
@@ -191,7 +192,7 @@ pub fn carry_out(
   for position, edit rack in racks {
     found = before[position]
     summary = page.next_after("Rack {label(rack.name)}: ") else panic("each rack has a heading")
-    var count = samples.move_count(found, rack.wiring())
+    var count = move_count(found, rack.wiring())
     while not has_work_order and page.next_after("  move ") is some(line) {
       make_move(edit rack, line)
       count += 1

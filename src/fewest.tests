@@ -1,7 +1,8 @@
 import random
-import ./jobs { Job, loads_of }
+import ./jobs { Job }
+import ./model { allowed_racks, fits, is_allowed, loads_of, peak, spread }
 import ./row { Phase, Reading, Server }
-import ./samples { every_wiring, idle, limits_of, peak, rack_of, reading, spread }
+import ./samples { idle, limits_of, rack_of, reading }
 
 // Each draw is from 0 to `most` steps of so many milliamps. Some servers are fixed, and some
 // searches fail.
@@ -30,26 +31,14 @@ fn random_row(
   searches
 }
 
-fn is_allowed(search: Searched, rack: Rack) -> Bool {
-  (search.outcome is :proposed(_) or rack == search.rack)
-    and search.rack.allows(rack.wiring())
-    and peak(loads_of([rack])) <= peak(loads_of([search.rack]))
-}
-
 fn allowed_rows(searches: [Searched]) -> List<List<Rack>> {
   var rows: List<List<Rack>> = [[]]
   for search in searches {
-    racks = every_wiring(search.rack)
-      .map(wiring => search.rack.rewired(wiring))
-      .filter(rack => is_allowed(search, rack))
+    racks = allowed_racks(search)
     rows = rows.flat_map(earlier => racks.map(rack => earlier + [rack]))
   }
 
   rows
-}
-
-fn fits(racks: [Rack], breaker: Limits) -> Bool {
-  peak(loads_of(racks)) <= breaker.rating.units and spread(loads_of(racks)) <= breaker.balance.units
 }
 
 // The limits are right at the loads of these racks.
@@ -59,10 +48,10 @@ fn limits_at(racks: [Rack]) -> Limits {
 }
 
 fn moves_in(searches: [Searched], racks: [Rack]) -> Int {
-  List.filled_by(racks.size, at => samples.move_count(searches[at].rack, racks[at].wiring())).sum()
+  List.filled_by(racks.size, at => model.move_count(searches[at].rack, racks[at].wiring())).sum()
 }
 
-// The ticket's order of preference.
+// What a work order has as little of as it can, in order: moves, waits, spread and draw waiting.
 fn rank_of(searches: [Searched], after: [Rack], breaker: Limits) -> (Int, Int, Int, Int) {
   job = Job { before: searches.map(search => search.rack), after, rating: breaker.rating }
   (waits, draw) = job.least_waiting()
@@ -91,7 +80,7 @@ test "a small row gets the best allowed wiring, and NO PLAN only if there's none
     Limits { ..edge, balance: Reading(max(edge.balance - 0.001, 0)) },
   ] {
     plan = planned(searches, breaker)
-    fitting = rows.filter(after => fits(after, breaker))
+    fitting = rows.filter(after => fits(loads_of(after), breaker))
     fewest = fitting.map(after => moves_in(searches, after)).min() else {
       expect plan == Plan { verdict: :impossible, racks: searches.map(search => search.rack) }
       continue
@@ -133,10 +122,10 @@ test "a large row gets its best single move whenever one would do, with no budge
   merged = no_plan(searches)
   rows = one_move_from(searches, merged.racks)
   breaker = limits_at(rng.choice(rows) else return)
-  if fits(merged.racks, breaker) { return }
+  if fits(loads_of(merged.racks), breaker) { return }
 
   plan = improve(merged, searches, breaker, budget: 0)
-  fitting = rows.filter(after => fits(after, breaker))
+  fitting = rows.filter(after => fits(loads_of(after), breaker))
   expect plan.verdict == :within_limits and fitting.has(plan.racks)
   expect fitting.all(other => spread(loads_of(plan.racks)) <= spread(loads_of(other)))
 }
@@ -167,7 +156,7 @@ test "however hastily a large row is improved, its plan is allowed, and no worse
   searches = random_row(edit rng, racks, servers, most, 1)
   (merged, breaker) = wasteful_plan(edit rng, searches)
   plan = improve(merged, searches, breaker, budget: rng.below(5000))
-  expect plan.verdict == :within_limits and fits(plan.racks, breaker)
+  expect plan.verdict == :within_limits and fits(loads_of(plan.racks), breaker)
   for at, search in searches { expect is_allowed(search, plan.racks[at]) }
   expect moves_in(searches, plan.racks) <= moves_in(searches, merged.racks)
 }
@@ -177,7 +166,7 @@ test "trimming a wasteful plan comes to as few moves as trying every set" {
   searches = random_row(edit rng, 3, 4, 30, 100)
   (merged, breaker) = wasteful_plan(edit rng, searches)
   current = searches.map(search => search.rack)
-  if fits(current, breaker) { return }
+  if fits(loads_of(current), breaker) { return }
 
   var best = Ranking(current, breaker)
   best.offer(rewiring.changes_between(current, merged.racks), F64(spread(loads_of(merged.racks))))

@@ -1,8 +1,9 @@
 // Rewiring jobs for the tests, and a slow model of the ticket's safe steps. It adds up every load
 // afresh, and shares no code with the program.
 import random
+import ./model { loads_of, peak }
 import ./row { Phase, Rack, Reading, Server }
-import ./samples { peak, rack_of, reading, totals, wiring_of }
+import ./samples { rack_of, reading, wiring_of }
 import ./steps { Step }
 
 // `after` is an allowed wiring of `before`, and is within the rating.
@@ -43,15 +44,6 @@ pub fn random_job(edit rng: random.Rng, racks: Int, servers: Int) -> Job {
 
   rating = reading(peak(loads_of(after)) + 1000 * rng.below(2))
   Job { before, after, rating }
-}
-
-pub fn loads_of(racks: [Rack]) -> [Int; 3] {
-  var loads = [0; 3]
-  for rack in racks {
-    for at, load in totals(rack, rack.wiring()) { loads[at] += load }
-  }
-
-  loads
 }
 
 // Each server's phase, by its rack's position and its own. It's none while the server is unplugged.

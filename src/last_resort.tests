@@ -1,7 +1,7 @@
 import random
-import ./jobs { loads_of }
+import ./model { fits, loads_of, peak }
 import ./row { Phase, Server }
-import ./samples { idle, peak, reading, spread }
+import ./samples { idle, reading }
 
 // Adds servers with uneven draws, which come to a little under `total` milliamps.
 fn add_servers(edit rng: random.Rng, edit rack: Rack, count: Int, total: Int, phase: Phase) {
@@ -53,5 +53,5 @@ test "a large row gets a plan when an allowed wiring fits with room to spare" {
   breaker = Limits { rating: reading(peak(goal) + 500), balance: 1 }
 
   :found(after) = find(searches, breaker) else panic("there's a wiring that fits")
-  expect peak(loads_of(after)) <= breaker.rating.units and spread(loads_of(after)) <= 1000
+  expect fits(loads_of(after), breaker)
 }

@@ -1,4 +1,5 @@
-import ./samples { Sample, rack_from, rack_of, spread, totals }
+import ./model { spread, totals }
+import ./samples { Sample, rack_from, rack_of }
 
 type Row = List<List<Sample>> where 1 <= it.size <= 3
 type Slack = Int where 0 <= it <= 40

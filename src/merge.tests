@@ -1,8 +1,8 @@
 import random
+import ./model { allowed_racks, fits, move_count, peak, spread, totals }
 import ./row { Amps, Reading }
 import ./samples {
-  Sample, every_wiring, idle, limits_of, move_count, peak, printing, proposing, rack_from, reading,
-  spread, timed_out, totals, wiring_of,
+  Sample, idle, limits_of, printing, proposing, rack_from, reading, timed_out, wiring_of,
 }
 import ./search
 
@@ -92,10 +92,6 @@ data SampleRack { servers: FewServers, search_fails: Bool }
 type FewServers = List<Sample> where it.size <= 5
 type SampleRow = List<SampleRack> where 1 <= it.size <= 4
 type Slack = Int where 0 <= it <= 12
-
-fn fits(loads: [Int; 3], limits: Limits) -> Bool {
-  peak(loads) <= limits.rating.units and spread(loads) <= limits.balance.units
-}
 
 fn plus(x: [Int; 3], y: [Int; 3]) -> [Int; 3] { [x[0] + y[0], x[1] + y[1], x[2] + y[2]] }
 
@@ -220,18 +216,11 @@ test "whatever the searches offer, the plan is the best choice of whole plans" (
   expect merge(searches, limits, budget: 1).verdict == plan.verdict
 }
 
-// The ticket's rule for what's allowed, which doesn't look at what the search proposed.
-fn allowed_wirings(search: Searched) -> List<Wiring> {
-  rack = search.rack
-  if search.outcome is not :proposed(_) { return [rack.wiring()] }
-  every_wiring(rack).filter(each => peak(totals(rack, each)) <= peak(totals(rack, rack.wiring())))
-}
-
 // The row's loads under every allowed wiring, each with its number of moves.
 fn allowed_loads(searches: [Searched]) -> List<([Int; 3], Int)> {
   var ends: List<([Int; 3], Int)> = [([0; 3], 0)]
   for search in searches {
-    wirings = allowed_wirings(search)
+    wirings = allowed_racks(search).map(rack => rack.wiring())
     ends = Set.of(ends.flat_map(((loads, moves)) => wirings.map(wiring => {
       (plus(loads, totals(search.rack, wiring)), moves + move_count(search.rack, wiring))
     }))).keys()
@@ -260,7 +249,7 @@ fn expect_best_allowed(plan: Plan, searches: [Searched], limits: Limits) {
   var loads = [0; 3], moves = 0
   for at, search in searches {
     wiring = plan.racks[at].wiring()
-    expect allowed_wirings(search).has(wiring)
+    expect allowed_racks(search).has(plan.racks[at])
     loads = plus(loads, totals(search.rack, wiring))
     moves += move_count(search.rack, wiring)
   }

@@ -1,6 +1,6 @@
 import random
+import ./model { peak, spread }
 import ./row { Amps, Phase, Reading }
-import ./samples { peak, spread }
 
 // A generated choice, for a rack that draws 8 amps in all.
 data Split { a: Share, b: Share, is_dropped: Bool, moves: Share }

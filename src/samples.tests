@@ -63,39 +63,3 @@ pub fn rack_from(samples: [Sample]) -> Rack {
 
   rack_of(words.join(" "))
 }
-
-// What the rack would draw from each phase, in milliamps. It shares nothing with the program.
-pub fn totals(rack: Rack, wiring: [Phase]) -> [Int; 3] {
-  var sums = [0; 3]
-  for at, server in rack.servers { sums[Int(wiring[at])] += server.draw.units }
-  sums
-}
-
-pub fn peak(sums: [Int; 3]) -> Int { max(sums[0], max(sums[1], sums[2])) }
-pub fn spread(sums: [Int; 3]) -> Int { peak(sums) - min(sums[0], min(sums[1], sums[2])) }
-
-pub fn move_count(rack: Rack, wiring: [Phase]) -> Int {
-  var count = 0
-  for at, server in rack.servers {
-    if wiring[at] != server.phase { count += 1 }
-  }
-
-  count
-}
-
-// Every wiring that leaves the fixed servers where they are.
-pub fn every_wiring(rack: Rack) -> List<Wiring> {
-  var wirings: List<Wiring> = [[]]
-  for server in rack.servers {
-    var longer = List<Wiring>()
-    for wiring in wirings {
-      for phase in Phase.all {
-        if not server.is_fixed or phase == server.phase { longer.push(wiring + [phase]) }
-      }
-    }
-
-    wirings = longer
-  }
-
-  wirings
-}

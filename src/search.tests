@@ -1,8 +1,6 @@
 import random
-import ./samples {
-  Sample, SmallDraw, every_wiring, limits_of, move_count, peak, rack_from, rack_of, spread, totals,
-  wiring_of,
-}
+import ./model { every_wiring, fits, move_count, peak, spread, totals }
+import ./samples { Sample, SmallDraw, limits_of, rack_from, rack_of, wiring_of }
 
 type SmallRack = List<Sample> where it.size <= 7
 
@@ -92,9 +90,7 @@ test "a lone rack is offered a plan for any limits that it can meet without harm
       limits = limits_of(peak(target), spread(target))
 
       plans = propose(rack, limits.rack_tolerance([rack]), limits.rack_headroom([rack]))
-      expect plans.any(plan => {
-        peak(totals(rack, plan)) <= peak(target) and spread(totals(rack, plan)) <= spread(target)
-      })
+      expect plans.any(plan => fits(totals(rack, plan), limits))
     }
   }
 }

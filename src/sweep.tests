@@ -1,8 +1,8 @@
 import random
 import ./exhaustive
-import ./jobs { loads_of }
+import ./model { expect_sound, loads_of }
 import ./row { Rack, Server }
-import ./samples { idle, limits_of, peak, rack_of, reading, spread }
+import ./samples { idle, limits_of, rack_of, reading }
 
 // Some servers are fixed, some draw nothing, and some searches fail.
 fn random_row(edit rng: random.Rng, racks: Int, servers: Int) -> List<Searched> {
@@ -30,24 +30,6 @@ fn random_limits(edit rng: random.Rng, searches: [Searched]) -> Limits {
   limits_of(total / 3 + rng.below(total / 4 + 1), rng.below(total / 4 + 1))
 }
 
-// Checks that the changes are allowed and meet the limits.
-fn expect_sound(searches: [Searched], changes: [Change], breaker: Limits) {
-  var racks = searches.map(search => search.rack)
-  for change in changes {
-    edit server = racks[change.rack].servers[change.server]
-    expect searches[change.rack].outcome is :proposed(_) and not server.is_fixed
-    expect change.from == server.phase and change.to != server.phase and change.draw == server.draw
-    server.phase = change.to
-  }
-
-  for at, search in searches {
-    expect peak(loads_of([racks[at]])) <= peak(loads_of([search.rack]))
-  }
-
-  expect peak(loads_of(racks)) <= breaker.rating.units
-  expect spread(loads_of(racks)) <= breaker.balance.units
-}
-
 test "a row with few loads to keep gets the fewest moves, and none only if none fit" (seed: u64) {
   var rng = random.new(seed)
   (racks, servers) = each((1, 7), (2, 4), (4, 2))
@@ -63,7 +45,7 @@ test "a row with few loads to keep gets the fewest moves, and none only if none 
   fewest = best.size
   changes = best_changes(searches, breaker, max_moves: each(fewest, 99)) else panic("some fit")
   expect changes.size == fewest
-  expect_sound(searches, changes, breaker)
+  _ = expect_sound(searches, changes, breaker)
   expect best_changes(searches, breaker, max_moves: fewest - 1) is none
 }
 
@@ -73,7 +55,7 @@ test "whatever is found, however hastily, is allowed and meets the limits" (seed
   searches = random_row(edit rng, racks, servers)
   breaker = random_limits(edit rng, searches)
   if best_changes(searches, breaker, budget: each(0, 300, 5000)) is some(changes) {
-    expect_sound(searches, changes, breaker)
+    _ = expect_sound(searches, changes, breaker)
   }
 }
 

@@ -1,5 +1,6 @@
 import random
 import ./jobs { Job, job_of, random_job }
+import ./model { loads_of, peak }
 import ./samples { reading }
 import ./steps { Action }
 
@@ -88,7 +89,7 @@ test "a back-out may bring a phase back to the rating, but not a milliamp over" 
 
 test "a back-out is safe from any step, unless the row was over the rating" (seed: u64) {
   var rng = random.new(seed), job = random_job(edit rng, 3, 3)
-  heaviest = reading(samples.peak(jobs.loads_of(job.before)))
+  heaviest = reading(peak(loads_of(job.before)))
   if each(false, true) { job.rating = max(job.rating, heaviest) }
 
   found = back_out_for(job)
