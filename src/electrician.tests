@@ -3,7 +3,8 @@
 import random
 import ./jobs { Job, Plugs }
 import ./model { loads_of, move_count, peak, spread, totals }
-import ./row { Phase, Rack, Server }
+import ./random_rows { Mix, random_server }
+import ./row { Phase, Rack }
 import ./samples { reading, wiring_of }
 
 // `racks` is the row after the moves, and `failed` has the positions of the racks listed as failed.
@@ -260,17 +261,8 @@ pub fn awkward_row(edit rng: random.Rng) -> List<Rack> {
     // Unlike servers, racks can't differ only in case.
     if racks.any(earlier => earlier.name.lower_ascii() == rack.lower_ascii()) { continue }
 
-    var servers = List<Server>()
-    for name in some_names(edit rng, 4) {
-      draw = reading(rng.below(scale))
-      servers.push(Server {
-        name,
-        draw,
-        phase: Phase.all[rng.below(3)],
-        is_fixed: rng.below(4) == 0,
-      })
-    }
-
+    names = some_names(edit rng, 4)
+    servers = names.map(name => random_server(edit rng, name, Mix { most: scale - 1, fixed: 4 }))
     racks.push(Rack { name: rack, servers })
   }
 

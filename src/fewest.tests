@@ -1,35 +1,11 @@
 import random
 import ./jobs { Job }
 import ./model { allowed_racks, fits, is_allowed, loads_of, peak, spread }
+import ./random_rows { Mix, random_row }
 import ./row { Phase, Reading, Server }
 import ./samples { idle, limits_of, rack_of, reading }
 
-// Each draw is from 0 to `most` steps of so many milliamps. Some servers are fixed, and some
-// searches fail.
-fn random_row(
-  edit rng: random.Rng,
-  racks: Int,
-  servers: Int,
-  most: Int,
-  step: Int,
-) -> List<Searched> {
-  var searches = List<Searched>()
-  for _ in 0..racks {
-    rack = Rack {
-      name: "r",
-      servers: List.filled_by(servers, at => Server {
-        name: "s{at}",
-        draw: reading(rng.between(0, most) * step),
-        phase: Phase.all[rng.below(3)],
-        is_fixed: rng.below(6) == 0,
-      }),
-    }
-
-    searches.push(if rng.below(8) == 0 { Searched(rack, :timed_out, "") } else { idle(rack) })
-  }
-
-  searches
-}
+fn mix_of(most: Int, step: Int = 1) -> Mix { Mix { step, most, fixed: 6, failed: 8 } }
 
 fn allowed_rows(searches: [Searched]) -> List<List<Rack>> {
   var rows: List<List<Rack>> = [[]]
@@ -67,7 +43,7 @@ test "a small row gets the best allowed wiring, and NO PLAN only if there's none
   var rng = random.new(seed)
   (racks, servers) = each((1, 6), (2, 3), (3, 2))
   step = rng.choice([1, 500, 8_333_333]) else panic("there are scales")
-  searches = random_row(edit rng, racks, servers, 12, step)
+  searches = random_row(edit rng, racks, servers, mix_of(12, step))
   rows = allowed_rows(searches)
 
   // Tight limits are the likeliest to need a swap.
@@ -118,7 +94,7 @@ fn no_plan(searches: [Searched]) -> Plan {
 
 test "a large row gets its best single move whenever one would do, with no budget" (seed: u64) {
   var rng = random.new(seed)
-  searches = random_row(edit rng, 5, 6, 3000, 1)
+  searches = random_row(edit rng, 5, 6, mix_of(3000))
   merged = no_plan(searches)
   rows = one_move_from(searches, merged.racks)
   breaker = limits_at(rng.choice(rows) else return)
@@ -153,7 +129,7 @@ fn wasteful_plan(edit rng: random.Rng, searches: [Searched]) -> (Plan, Limits) {
 test "however hastily a large row is improved, its plan is allowed, and no worse" (seed: u64) {
   var rng = random.new(seed)
   (racks, servers, most) = each((2, 10, 3000), (8, 3, 4))
-  searches = random_row(edit rng, racks, servers, most, 1)
+  searches = random_row(edit rng, racks, servers, mix_of(most))
   (merged, breaker) = wasteful_plan(edit rng, searches)
   plan = improve(merged, searches, breaker, budget: rng.below(5000))
   expect plan.verdict == :within_limits and fits(loads_of(plan.racks), breaker)
@@ -163,7 +139,7 @@ test "however hastily a large row is improved, its plan is allowed, and no worse
 
 test "trimming a wasteful plan comes to as few moves as trying every set" {
   var rng = random.new(u64(each(0..20)))
-  searches = random_row(edit rng, 3, 4, 30, 100)
+  searches = random_row(edit rng, 3, 4, mix_of(30, step: 100))
   (merged, breaker) = wasteful_plan(edit rng, searches)
   current = searches.map(search => search.rack)
   if fits(loads_of(current), breaker) { return }

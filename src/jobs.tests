@@ -2,7 +2,8 @@
 // afresh, and shares no code with the program.
 import random
 import ./model { loads_of, peak }
-import ./row { Phase, Rack, Reading, Server }
+import ./random_rows { Mix, random_rack }
+import ./row { Phase, Rack, Reading }
 import ./samples { rack_of, reading, wiring_of }
 import ./steps { Step }
 
@@ -22,16 +23,7 @@ pub fn job_of(racks: [(Str, Str)], rating: Reading) -> Job {
 pub fn random_job(edit rng: random.Rng, racks: Int, servers: Int) -> Job {
   var before = List<Rack>(), after = List<Rack>()
   for _ in 0..racks {
-    rack = Rack {
-      name: "r",
-      servers: List.filled_by(servers, at => Server {
-        name: "s{at + 1}",
-        draw: Reading(rng.below(7)),
-        phase: Phase.all[rng.below(3)],
-        is_fixed: false,
-      }),
-    }
-
+    rack = random_rack(edit rng, servers, Mix { step: 1000, most: 6 })
     var rewired = copy rack
     for _ in 0..10 {
       other = rack.rewired(List.filled_by(servers, _ => Phase.all[rng.below(3)]))

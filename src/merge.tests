@@ -1,9 +1,8 @@
 import random
 import ./model { allowed_racks, fits, move_count, peak, spread, totals }
+import ./random_rows { Mix, careless_plans, random_rack, random_search }
 import ./row { Amps, Reading }
-import ./samples {
-  Sample, idle, limits_of, printing, proposing, rack_from, reading, timed_out, wiring_of,
-}
+import ./samples { Sample, limits_of, printing, proposing, rack_from, timed_out, wiring_of }
 import ./search
 
 // The verdict and each rack's phases, as in "within_limits AB CC".
@@ -163,32 +162,22 @@ fn every_candidate(searches: [Searched]) -> List<Candidate> {
   candidates
 }
 
-// A search that fails, or offers up to three plans that needn't be any good.
-fn careless_search(edit rng: random.Rng, milliamps: Int) -> Searched {
-  var rack = Rack { name: "r", servers: [] }
-  for at in 0..=rng.below(3) {
-    draw = reading(rng.below(6) * milliamps)
-    phase = row.Phase.all[rng.below(3)]
-    rack.servers.push(row.Server { name: "s{at}", draw, phase, is_fixed: rng.below(5) == 0 })
-  }
-
-  var plans = List<Wiring>()
-  for _ in 0..rng.below(4) {
-    plans.push(rack.servers.map(server => if server.is_fixed {
-      server.phase
-    } else {
-      row.Phase.all[rng.below(3)]
-    }))
-  }
-
-  printing(rack, plans)
+// There are few draws, on one of several scales.
+fn random_mix(edit rng: random.Rng) -> Mix {
+  step = rng.choice([1, 100, 16_666_667]) else panic("there are scales")
+  Mix { step, most: 5, fixed: 5, failed: 5, failure: :exited(1) }
 }
 
 test "whatever the searches offer, the plan is the best choice of whole plans" (seed: u64) {
   var rng = random.new(seed)
-  milliamps = rng.choice([1, 100, 16_666_667]) else panic("there are scales")
+  mix = random_mix(edit rng)
   var searches = List<Searched>()
-  for _ in 0..=rng.below(4) { searches.push(careless_search(edit rng, milliamps)) }
+  for _ in 0..=rng.below(4) {
+    // With no plans, its reply is malformed.
+    rack = random_rack(edit rng, 1 + rng.below(3), mix)
+    searches.push(printing(rack, careless_plans(edit rng, rack)))
+  }
+
   candidates = every_candidate(searches)
 
   // The limits are right at one candidate's loads, or a milliamp too tight for it.
@@ -257,17 +246,13 @@ fn expect_best_allowed(plan: Plan, searches: [Searched], limits: Limits) {
   expect fits(loads, limits) and (moves, spread(loads)) == best
 }
 
-// A search that fails, or else proposes no moves, so that its plans are no help.
-fn idle_search(edit rng: random.Rng, milliamps: Int) -> Searched {
-  rack = careless_search(edit rng, milliamps).rack
-  idle(rack, :exited(Int(rng.below(5) == 0)))
-}
-
 test "a small row gets the best allowed wiring, and NO PLAN only if there's none" (seed: u64) {
   var rng = random.new(seed)
-  milliamps = rng.choice([1, 100, 16_666_667]) else panic("there are scales")
+  mix = random_mix(edit rng)
   var searches = List<Searched>()
-  for _ in 0..=rng.below(4) { searches.push(idle_search(edit rng, milliamps)) }
+  for _ in 0..=rng.below(4) {
+    searches.push(random_search(edit rng, 1 + rng.below(3), mix))
+  }
 
   // The limits are right at an allowed wiring's loads, or a milliamp too tight for it.
   allowed = allowed_loads(searches).map(((loads, _)) => loads)

@@ -1,7 +1,7 @@
 import exec
 import random
 import ./electrician
-import ./row { Phase, Wiring }
+import ./random_rows { careless_plans }
 import ./samples { idle, limits_of, printing, proposing, rack_of, wiring_of }
 
 const breaker = Limits { rating: 20, balance: 2.5 }
@@ -81,15 +81,7 @@ test "carrying out the printed moves gives the plan and the printed loads" (seed
   var rng = random.new(seed), searches = List<Searched>(), failed = List<Int>()
   racks = electrician.awkward_row(edit rng)
   for at, rack in racks {
-    var plans = List<Wiring>()
-    for _ in 0..rng.below(4) {
-      plans.push(rack.servers.map(server => if server.is_fixed {
-        server.phase
-      } else {
-        Phase.all[rng.below(3)]
-      }))
-    }
-
+    plans = careless_plans(edit rng, rack)
     if plans.is_empty() { failed.push(at) }
     searches.push(printing(rack, plans, if plans.is_empty() { :timed_out } else { :exited(0) }))
   }

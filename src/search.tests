@@ -25,7 +25,7 @@ fn rank(rack: Rack, wiring: Wiring, tolerance: Amps) -> (Int, Int) {
   (max(spread(totals(rack, wiring)), tolerance.units), move_count(rack, wiring))
 }
 
-fn random_rack(size: Int, seed: u64) -> Rack {
+fn rack_on_one_phase(size: Int, seed: u64) -> Rack {
   var rng = random.new(seed), servers = ""
   for _ in 0..size { servers.add("{Amps.units(500 + rng.below(4000))}A ") }
   rack_of(servers)
@@ -37,7 +37,7 @@ test "a small rack gets the best wiring of all" (servers: SmallRack, tolerance: 
 
 test "so does a rack of 12 movable servers" {
   set_time_limit(120s)
-  expect_best(random_rack(12, 1), 0)
+  expect_best(rack_on_one_phase(12, 1), 0)
 }
 
 test "a rack is only moved until it's within the tolerance" {
@@ -48,7 +48,7 @@ test "a rack is only moved until it's within the tolerance" {
 }
 
 test "a full rack that's all on one phase ends within a tenth of an amp" {
-  rack = random_rack(48, each(u64(1), u64(2), u64(3)))
+  rack = rack_on_one_phase(48, each(u64(1), u64(2), u64(3)))
   expect spread(totals(rack, best_wiring(rack, Goal { tolerance: 0.1 }).wiring)) <= 100
 }
 
@@ -88,7 +88,6 @@ test "a lone rack is offered a plan for any limits that it can meet without harm
 
     for target in [lowest, loads[rng.below(loads.size)]] {
       limits = limits_of(peak(target), spread(target))
-
       plans = propose(rack, limits.rack_tolerance([rack]), limits.rack_headroom([rack]))
       expect plans.any(plan => fits(totals(rack, plan), limits))
     }

@@ -1,28 +1,13 @@
 import random
 import ./exhaustive
 import ./model { expect_sound, loads_of }
-import ./row { Rack, Server }
-import ./samples { idle, limits_of, rack_of, reading }
+import ./random_rows { Mix, random_row }
+import ./samples { idle, limits_of, rack_of }
 
-// Some servers are fixed, some draw nothing, and some searches fail.
-fn random_row(edit rng: random.Rng, racks: Int, servers: Int) -> List<Searched> {
+// There are few draws, on one of several scales.
+fn random_mix(edit rng: random.Rng) -> Mix {
   step = rng.choice([1, 137, 1_000_000]) else panic("there are scales")
-  var searches = List<Searched>()
-  for _ in 0..racks {
-    rack = Rack {
-      name: "r",
-      servers: List.filled_by(servers, at => Server {
-        name: "s{at}",
-        draw: reading(rng.below(12) * step),
-        phase: Phase.all[rng.below(3)],
-        is_fixed: rng.below(6) == 0,
-      }),
-    }
-
-    searches.push(idle(rack, :exited(Int(rng.below(8) == 0))))
-  }
-
-  searches
+  Mix { step, most: 11, fixed: 6, failed: 8, failure: :exited(1) }
 }
 
 fn random_limits(edit rng: random.Rng, searches: [Searched]) -> Limits {
@@ -33,7 +18,8 @@ fn random_limits(edit rng: random.Rng, searches: [Searched]) -> Limits {
 test "a row with few loads to keep gets the fewest moves, and none only if none fit" (seed: u64) {
   var rng = random.new(seed)
   (racks, servers) = each((1, 7), (2, 4), (4, 2))
-  searches = random_row(edit rng, racks, servers)
+  mix = random_mix(edit rng)
+  searches = random_row(edit rng, racks, servers, mix)
   breaker = random_limits(edit rng, searches)
   if breaker.are_met_by(searches.map(search => search.rack)) { return }
 
@@ -52,7 +38,8 @@ test "a row with few loads to keep gets the fewest moves, and none only if none 
 test "whatever is found, however hastily, is allowed and meets the limits" (seed: u64) {
   var rng = random.new(seed)
   (racks, servers) = (rng.between(1, 6), rng.between(1, 12))
-  searches = random_row(edit rng, racks, servers)
+  mix = random_mix(edit rng)
+  searches = random_row(edit rng, racks, servers, mix)
   breaker = random_limits(edit rng, searches)
   if best_changes(searches, breaker, budget: each(0, 300, 5000)) is some(changes) {
     _ = expect_sound(searches, changes, breaker)
