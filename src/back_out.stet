@@ -83,18 +83,18 @@ fn undo_for(entries: [Entry], at: Size, before: [Rack], rating: Reading) -> Entr
   }
 
   step = entries[at].step.reversed()
-  then = if at == 0 { totals_of(before) } else { entries[at - 1].then }
+  then = if at == 0 { Totals(before) } else { entries[at - 1].then }
 
   spec steps = entries.map(entry => entry.step)
   spec found = cords_after(before, steps[..at])
-  prove if are_in_order(entries, before, rating) { then.are_of(found) }
+  prove if are_in_order(entries, before, rating) { add_up_to(found, then) }
 
   // The racks need no check, since the work never takes one above its old heaviest phase.
   prove if are_in_order(entries, before, rating) { is_no_worse(found, before, rating) } by {
     work_makes_nothing_worse(entries, at, before, rating)
   }
 
-  if step.action.puts_on and then.on(step.change.to) > rating { return none }
+  if step.action.puts_on and then.at(step.change.to) > rating { return none }
   Entry { ..entries[at], step, then }
 }
 

@@ -1,7 +1,6 @@
 // Chooses the plan for a work order, which may be any allowed wiring that meets the limits. The
 // searches propose, and an exact check decides.
 import ./limits { Limits }
-import ./load { Load }
 import ./merge { Plan }
 import ./move_sets
 import ./ranking { Ranking }
@@ -55,7 +54,7 @@ fn best_changes(merged: Plan, searches: [Searched], breaker: Limits, budget: Int
   var best = Ranking(current, breaker)
   if merged.verdict is :within_limits {
     changes = rewiring.changes_between(current, merged.racks)
-    best.offer(changes, spread_after(current, changes))
+    best.offer(changes, best.meter.row_after(changes).spread())
   }
 
   servers = rewiring.worth_moving(searches)
@@ -70,17 +69,9 @@ fn best_changes(merged: Plan, searches: [Searched], breaker: Limits, budget: Int
   swept = sweep.best_changes(searches, breaker, trimmed.size - 1, budget / 6) else return trimmed
 
   // The sweep doesn't look at waits, so its plan is trimmed too.
-  best.offer(swept, spread_after(current, swept))
+  best.offer(swept, best.meter.row_after(swept).spread())
   trim.improve(edit best, servers, breaker, budget / 4)
   best.best_changes()
-}
-
-fn spread_after(racks: [Rack], changes: [Change]) -> F64 {
-  var after = Load {}
-  for rack in racks { after += Load.of_rack(rack) }
-  for change in changes { after += change.effect() }
-
-  after.spread()
 }
 
 fn move_count(searches: [Searched], racks: [Rack]) -> Int {

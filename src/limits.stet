@@ -1,5 +1,5 @@
 // What the row's shared breaker allows.
-import ./row { Amps, Phase, Rack, Reading }
+import ./row { Amps, Phase, Rack, Reading, Totals }
 import ./searched { Searched }
 
 // `rating` is the most that any phase may carry, and `balance` is the most that two may differ by.
@@ -28,11 +28,11 @@ pub spec fn Limits.are_out_of_reach(self, searches: [Searched]) -> Bool {
 pub fn Limits.are_met_by(self, racks: [Rack]) -> Bool {
   claim result == @hold_for(racks)
 
-  a = row.draw_on(racks, :a)
-  b = row.draw_on(racks, :b)
-  c = row.draw_on(racks, :c)
-  heaviest = max(a, max(b, c))
-  heaviest <= @rating and heaviest - min(a, min(b, c)) <= @balance
+  @admit(Totals(racks))
+}
+
+pub fn Limits.admit(self, totals: Totals) -> Bool {
+  totals.heaviest() <= @rating and totals.spread() <= @balance
 }
 
 // Each rack's share of the spread that the row can afford. If every rack's spread is within it, the

@@ -1,4 +1,5 @@
-// Three-phase loads as vectors, for the searches to add up and compare.
+// Three-phase loads as vectors of floats, which the searches add up and compare millions of times.
+// They only propose plans. Each plan is then checked with `Totals`, which shares no code with this.
 import ./row { Amps, Phase, Rack }
 
 // Each field is a whole number of milliamps, which a float adds and subtracts without rounding.
@@ -19,6 +20,12 @@ pub fn Load.of_rack(rack: Rack) -> Load {
   var load = Load {}
   for server in rack.servers { load += Load.on(server.phase, server.draw) }
   load
+}
+
+pub fn Load.sum(loads: [Load]) -> Load {
+  var total = Load {}
+  for load in loads { total += load }
+  total
 }
 
 pub fn Load.at(self, phase: Phase) -> F64 {

@@ -20,13 +20,15 @@ pub type Meter {
 
 pub fn Meter.new(racks: [Rack], rating: Reading) -> Meter {
   loads = racks.map(rack => Load.of_rack(rack))
-  var total = Load {}
-  for each in loads { total += each }
   Meter {
     rating: load.milliamps(rating),
     racks: loads.map(each => RackMeter { load: each, peak: each.heaviest() }),
-    row: total,
+    row: Load.sum(loads),
   }
+}
+
+pub fn Meter.row_after(self, changes: [Change]) -> Load {
+  @row + Load.sum(changes.map(change => change.effect()))
 }
 
 // Whether it's safe to put the server on its new phase now.

@@ -26,8 +26,7 @@ data Combination { load: Load, cost: Cost, parent: Size, choice: Size }
 // Returns the position of each rack's choice, or none if no combination that was tried fits.
 pub fn pick(racks: [Choices], limits: Limits, budget: Int = default_budget) -> List<Size>? {
   target = Target(limits)
-  var start = Load {}
-  for choices in racks { start += choices[0].load }
+  start = Load.sum(racks.map(choices => choices[0].load))
   if target.worst_excess(start) == 0 { return List.filled(racks.size, 0) }
   if start.total() > 3 * target.max_load { return none }
 

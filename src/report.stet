@@ -4,7 +4,7 @@ import ./limits { Limits }
 import ./merge { Plan }
 import ./moves { Move }
 import ./partway { Overload }
-import ./row { Amps, Rack, Reading }
+import ./row { Rack, Reading, Totals }
 import ./searched { Outcome, Searched }
 import ./work_order { BackOut, Entry }
 
@@ -12,8 +12,8 @@ import ./work_order { BackOut, Entry }
 pub data Report {
   sections: List<Section>,
   limits: Limits,
-  before: Loads,
-  after: Loads,
+  before: Totals,
+  after: Totals,
   failures: Text,
   guidance: Guidance,
   verdict: Verdict,
@@ -27,25 +27,24 @@ pub type Verdict = within_limits | impossible | gave_up | search_failed
 pub type Guidance = caution(List<Overload>) | work_order(List<Entry>, BackOut?)
 
 // `rack` is the name as it's printed.
-pub data Section { rack: Text, summary: Text, moves: List<Move>, before: Loads, after: Loads }
-pub data Loads { a: Amps, b: Amps, c: Amps, spread: Amps }
+pub data Section { rack: Text, summary: Text, moves: List<Move>, before: Totals, after: Totals }
 
-spec fn Loads.are_of(self, racks: [Rack]) -> Bool {
+spec fn add_up_to(racks: [Rack], totals: Totals) -> Bool {
   a = limits.carried(racks, :a)
   b = limits.carried(racks, :b)
   c = limits.carried(racks, :c)
-  @a.units == a
-    and @b.units == b
-    and @c.units == c
-    and @spread.units == max((a - b).abs(), max((b - c).abs(), (c - a).abs()))
+  totals.a.units == a
+    and totals.b.units == b
+    and totals.c.units == c
+    and totals.spread().units == max((a - b).abs(), max((b - c).abs(), (c - a).abs()))
 }
 
 spec fn Section.describes(self, before: Rack, after: Rack) -> Bool {
   @rack == row.printed(before.name)
     and moves.lead(@moves, before, after)
     and (after != before or @moves.is_empty())
-    and @before.are_of([before])
-    and @after.are_of([after])
+    and add_up_to([before], @before)
+    and add_up_to([after], @after)
 }
 
 // Making the report's moves turns the one row into the other, and its loads are those two rows'.
@@ -55,8 +54,8 @@ pub spec fn Report.describes(self, before: [Rack], after: [Rack]) -> Bool {
   @sections.size == before.size
     and after.size == before.size
     and (every at, section in @sections { section.describes(before[at], after[at]) })
-    and @before.are_of(before)
-    and @after.are_of(after)
+    and add_up_to(before, @before)
+    and add_up_to(after, @after)
     and match @guidance {
       :caution(overloads) => partway.are_all_listed(overloads, before, after, @limits.rating)
       :work_order(entries, back_out) => work_order.leads(entries, before, after, @limits.rating)
@@ -86,8 +85,8 @@ pub fn Report.new(
       section_for(searches[at], plan.racks[at], has_work_order)
     }),
     limits: breaker,
-    before: loads_of(current),
-    after: loads_of(plan.racks),
+    before: Totals(current),
+    after: Totals(plan.racks),
     failures: failure_list(searches),
     guidance: if has_work_order {
       work_order_for(current, plan.racks, breaker.rating, has_back_out)
@@ -122,18 +121,9 @@ fn section_for(search: Searched, after: Rack, has_work_order: Bool) -> Section {
     rack: row.printed(search.rack.name),
     summary: summary(search, after, is_brief: has_work_order),
     moves: moves.between(search.rack, after),
-    before: loads_of([search.rack]),
-    after: loads_of([after]),
+    before: Totals([search.rack]),
+    after: Totals([after]),
   }
-}
-
-fn loads_of(racks: [Rack]) -> Loads {
-  claim result.are_of(racks)
-
-  a = row.draw_on(racks, :a)
-  b = row.draw_on(racks, :b)
-  c = row.draw_on(racks, :c)
-  Loads { a, b, c, spread: max(a, max(b, c)) - min(a, min(b, c)) }
 }
 
 pub fn Report.text(self) -> Text {
@@ -186,7 +176,7 @@ fn count_of(count: Int) -> Text {
   if count == 0 { "no moves" } else { count.with_noun("move", "moves") }
 }
 
-fn load_table(before: Loads, after: Loads) -> Text {
+fn load_table(before: Totals, after: Totals) -> Text {
   header: List<Text> = ["  amps", "phase A", "phase B", "phase C", "spread"]
   unicode.format_table(
     [header, load_line("  before", before), load_line("  after", after)],
@@ -194,8 +184,8 @@ fn load_table(before: Loads, after: Loads) -> Text {
   )
 }
 
-fn load_line(title: Str, loads: Loads) -> List<Text> {
-  [title, "{loads.a}", "{loads.b}", "{loads.c}", "{loads.spread}"]
+fn load_line(title: Str, loads: Totals) -> List<Text> {
+  [title, "{loads.a}", "{loads.b}", "{loads.c}", "{loads.spread()}"]
 }
 
 fn failure_list(searches: [Searched]) -> Text {

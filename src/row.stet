@@ -57,6 +57,37 @@ pub spec fn milliamps_on(rack: Rack, phase: Phase) -> Int {
   rack.servers.sum(server => if server.phase == phase { server.draw.units } else { 0 })
 }
 
+// Three phases' loads in exact amps, for all that's proved, checked or printed. The fast searches
+// have `Load` instead, which is in floats that no proof follows.
+pub data Totals { a: Amps = 0, b: Amps = 0, c: Amps = 0 }
+
+pub fn Totals.new(racks: [Rack]) -> Totals {
+  Totals { a: draw_on(racks, :a), b: draw_on(racks, :b), c: draw_on(racks, :c) }
+}
+
+pub fn Totals.at(self, phase: Phase) -> Amps {
+  match phase {
+    :a => @a
+    :b => @b
+    :c => @c
+  }
+}
+
+pub fn Totals.add(edit self, phase: Phase, amps: Amps) {
+  match phase {
+    :a => @a += amps
+    :b => @b += amps
+    :c => @c += amps
+  }
+}
+
+pub fn Totals.plus(self, other: Totals) -> Totals {
+  Totals { a: @a + other.a, b: @b + other.b, c: @c + other.c }
+}
+
+pub fn Totals.heaviest(self) -> Amps { max(@a, max(@b, @c)) }
+pub fn Totals.spread(self) -> Amps { @heaviest() - min(@a, min(@b, @c)) }
+
 // The load on the rack's heaviest phase.
 pub fn Rack.peak(self) -> Amps { max(@draw_on(:a), max(@draw_on(:b), @draw_on(:c))) }
 

@@ -45,15 +45,15 @@ pub fn best_changes(
   servers = rewiring.worth_moving(searches)
   if servers.is_empty() { return none }
 
-  var row = Load {}
-  for search in searches { row += Load.of_rack(search.rack) }
+  starts = searches.map(search => Load.of_rack(search.rack))
+  row = Load.sum(starts)
   by_rack = servers.group_by(server => server.rack)
   tries_per_rack = budget / by_rack.size
 
   // The row's sweep tries each of a rack's ways with each of its own, so they share those tries.
   var racks = List<SweptRack>()
   for at, own in by_rack {
-    start = Load.of_rack(searches[at].rack)
+    start = starts[at]
     target = Target { max_load: start.heaviest(), max_spread: F64.infinity() }
     goal = Goal { start, target, max_moves, row }
     parts = own.map(server => ways_to_wire(server))

@@ -6,14 +6,13 @@ import ./limits
 import ./meter { Meter }
 import ./moves { Move }
 import ./rewiring { Change }
-import ./row { Amps, Phase, Rack, Reading }
+import ./row { Amps, Phase, Rack, Reading, Totals }
 import ./sequence
 import ./steps { Step }
 import ./waits
 
 // `rack` and `server` are the names as they're printed, and `then` is the row after the step.
 pub data Entry { step: Step, rack: Text, server: Text, then: Totals }
-pub data Totals { a: Amps, b: Amps, c: Amps }
 
 // A server while the work goes on. It has no phase while it's unplugged.
 data Cord { draw: Reading, phase: Phase? }
@@ -63,7 +62,8 @@ spec fn can_do(step: Step, now: [[Cord]]) -> Bool {
   if step.action is :plug { cord.phase is none } else { cord.phase == step.change.from }
 }
 
-// The ticket's rule for a step that leaves the servers as `then` has them.
+// The phase that the step puts its server on is then within the rating in the row, and in the rack
+// within what its heaviest phase carried before the work. `then` has the servers after the step.
 spec fn is_safe(step: Step, then: [[Cord]], before: [Rack], rating: Reading) -> Bool {
   rack = then.get(step.change.rack) else return false
   found = before.get(step.change.rack) else return false
@@ -73,17 +73,17 @@ spec fn is_safe(step: Step, then: [[Cord]], before: [Rack], rating: Reading) -> 
     })
 }
 
-spec fn Totals.are_of(self, cords: [[Cord]]) -> Bool {
-  @a.units == row_load(cords, :a)
-    and @b.units == row_load(cords, :b)
-    and @c.units == row_load(cords, :c)
+spec fn add_up_to(cords: [[Cord]], totals: Totals) -> Bool {
+  totals.a.units == row_load(cords, :a)
+    and totals.b.units == row_load(cords, :b)
+    and totals.c.units == row_load(cords, :c)
 }
 
 // After the steps that are done, this one is possible and safe, and gives its loads.
 spec fn Entry.follows(self, done: [Step], before: [Rack], rating: Reading) -> Bool {
   now = cords_after(before, done)
   then = with_step(now, @step)
-  can_do(@step, now) and is_safe(@step, then, before, rating) and @then.are_of(then)
+  can_do(@step, now) and is_safe(@step, then, before, rating) and add_up_to(then, @then)
 }
 
 // The steps can be done in order, and leave every server plugged in, on its phase in `after`.
@@ -114,11 +114,11 @@ fn rehearse(steps: [Step], before: [Rack], after: [Rack], rating: Reading) -> Li
   claim if result is some(entries) { leads(entries, before, after, rating) }
 
   var entries = List<Entry>(), cords = cords_of(before)
-  var totals = totals_of(before)
+  var totals = Totals(before)
 
   for at, step in steps {
     invariant entries.map(entry => entry.step) == steps[..at]
-    invariant cords == cords_after(before, steps[..at]) and totals.are_of(cords)
+    invariant cords == cords_after(before, steps[..at]) and add_up_to(cords, totals)
     invariant every earlier, entry in entries {
       entry.is_about(before, after) and entry.follows(steps[..earlier], before, rating)
     }
@@ -130,7 +130,7 @@ fn rehearse(steps: [Step], before: [Rack], after: [Rack], rating: Reading) -> Li
     if (change.draw, change.from, change.to) != (server.draw, server.phase, to) { return none }
     if change.from == to or not try_step(step, edit cords, edit totals) { return none }
     if step.action.puts_on {
-      if totals.on(to) > rating or draw_on(cords[change.rack], to) > rack.peak() { return none }
+      if totals.at(to) > rating or draw_on(cords[change.rack], to) > rack.peak() { return none }
     }
 
     entries.push(Entry {
@@ -150,7 +150,7 @@ fn try_step(step: Step, edit cords: List<List<Cord>>, edit totals: Totals) -> Bo
     can_do(step, old cords) and cords == with_step(old cords, step)
   }
 
-  claim if result and (old totals).are_of(old cords) { totals.are_of(cords) }
+  claim if result and add_up_to(old cords, old totals) { add_up_to(cords, totals) }
 
   change = step.change
   cord = cords[change.rack][change.server]
@@ -171,26 +171,6 @@ fn draw_on(cords: [Cord], phase: Phase) -> Amps {
   claim result.units == rack_load(cords, phase)
 
   cords.sum(cord => if cord.phase == phase { cord.draw } else { Amps(0) })
-}
-
-fn totals_of(racks: [Rack]) -> Totals {
-  Totals { a: row.draw_on(racks, :a), b: row.draw_on(racks, :b), c: row.draw_on(racks, :c) }
-}
-
-fn Totals.on(self, phase: Phase) -> Amps {
-  match phase {
-    :a => @a
-    :b => @b
-    :c => @c
-  }
-}
-
-fn Totals.add(edit self, phase: Phase, amps: Amps) {
-  match phase {
-    :a => @a += amps
-    :b => @b += amps
-    :c => @c += amps
-  }
 }
 
 pub fn text(entries: [Entry]) -> Text {

@@ -102,7 +102,7 @@ test "a back-out is safe from any step, unless the row was over the rating" (see
     var plugs = copy stopped
     for undo in reverse undos[..=last] {
       expect do_step(job, edit plugs, undo.step)
-      expect Phase.all.all(phase => undo.then.on(phase).units == job.row_load(plugs, phase))
+      expect Phase.all.all(phase => undo.then.at(phase).units == job.row_load(plugs, phase))
     }
 
     expect plugs == jobs.plugs_of(job.before)
