@@ -34,9 +34,21 @@ fn rank_of(searches: [Searched], after: [Rack], breaker: Limits) -> (Int, Int, I
   (moves_in(searches, after), waits, spread(loads_of(after)), draw)
 }
 
+// Each search gets this fraction of its usual budget.
+fn share_of_budget(parts: Int, whole: Int) -> Budget {
+  Budget {
+    move_set_steps: default_budget.move_set_steps * parts / whole,
+    trim_steps: default_budget.trim_steps * parts / whole,
+    sweep_tries: default_budget.sweep_tries * parts / whole,
+    retrim_steps: default_budget.retrim_steps * parts / whole,
+  }
+}
+
+const no_budget = share_of_budget(0, 1)
+
 // A small row needs no budget.
 fn planned(searches: [Searched], breaker: Limits) -> Plan {
-  improve(merge.merge(searches, breaker), searches, breaker, budget: 0)
+  improve(merge.merge(searches, breaker), searches, breaker, no_budget)
 }
 
 test "a small row gets the best allowed wiring, and NO PLAN only if there's none" (seed: u64) {
@@ -100,7 +112,7 @@ test "a large row gets its best single move whenever one would do, with no budge
   breaker = limits_at(rng.choice(rows) else return)
   if fits(loads_of(merged.racks), breaker) { return }
 
-  plan = improve(merged, searches, breaker, budget: 0)
+  plan = improve(merged, searches, breaker, no_budget)
   fitting = rows.filter(after => fits(loads_of(after), breaker))
   expect plan.verdict == :within_limits and fitting.has(plan.racks)
   expect fitting.all(other => spread(loads_of(plan.racks)) <= spread(loads_of(other)))
@@ -131,7 +143,7 @@ test "however hastily a large row is improved, its plan is allowed, and no worse
   (racks, servers, most) = each((2, 10, 3000), (8, 3, 4))
   searches = random_row(edit rng, racks, servers, mix_of(most))
   (merged, breaker) = wasteful_plan(edit rng, searches)
-  plan = improve(merged, searches, breaker, budget: rng.below(5000))
+  plan = improve(merged, searches, breaker, share_of_budget(rng.below(5000), 80_000_000))
   expect plan.verdict == :within_limits and fits(loads_of(plan.racks), breaker)
   for at, search in searches { expect is_allowed(search, plan.racks[at]) }
   expect moves_in(searches, plan.racks) <= moves_in(searches, merged.racks)
@@ -209,6 +221,6 @@ test "twelve like racks that have little room get at most two moves more than th
   breaker = Limits { rating: 1000, balance: reading(balance) }
   fewest = ends.filter(end => end.0 <= balance).map(end => end.1).min() else panic("the least fits")
 
-  plan = improve(merge.merge(searches, breaker), searches, breaker, budget: default_budget / 10)
+  plan = improve(merge.merge(searches, breaker), searches, breaker, share_of_budget(1, 10))
   expect plan.verdict == :within_limits and moves_in(searches, plan.racks) <= fewest + 2
 }
