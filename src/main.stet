@@ -47,8 +47,7 @@ spec fn is_true_of(report: Report, racks: [Rack], searches: [Searched], after: [
     and report.describes(racks, after)
     and (report.verdict is :within_limits) == report.limits.hold_for(after)
     and searched.all_allow(searches, after)
-    and (report.verdict is :impossible | :gave_up)
-      == (not report.limits.hold_for(after) and not searched.any_failed(searches))
+    and report.failures.is_empty() == not searched.any_failed(searches)
     and (report.verdict is not :impossible or report.limits.are_out_of_reach(searches))
     and (report.verdict is not :gave_up or searched.movable_in(searches) > 12)
     and if report.verdict is not :within_limits or report.limits.hold_for(racks) {

@@ -7,6 +7,8 @@ import ./picker { Choice, Choices, Cost }
 import ./row { Rack, Wiring }
 import ./searched { Searched }
 
+// It's about the allowed wirings, in which a rack whose search failed stays as it is. `impossible`
+// means that none meets the limits, and `gave_up` that some were never tried.
 pub type Verdict = within_limits | impossible | gave_up
 
 // `racks` is the row as it will be once the plan is carried out.

@@ -1,27 +1,24 @@
 // The report for the electrician: each rack's moves and loads, then the row's, then the verdict.
 import unicode
 import ./limits { Limits }
-import ./merge { Plan }
+import ./merge { Plan, Verdict }
 import ./moves { Move }
 import ./partway { Overload }
 import ./row { Rack, Reading, Totals }
-import ./searched { Outcome, Searched }
+import ./searched { Searched }
 import ./work_order { BackOut, Entry }
 
-// All that the report says, before it's laid out.
+// All that the report says, before it's laid out. `failures` has a line for each search that
+// failed.
 pub data Report {
   sections: List<Section>,
   limits: Limits,
   before: Totals,
   after: Totals,
-  failures: Text,
+  failures: List<Text>,
   guidance: Guidance,
   verdict: Verdict,
 }
-
-// The merge's verdict takes a failed rack as fixed. Another run may move its servers, so the report
-// has a verdict of its own for that.
-pub type Verdict = within_limits | impossible | gave_up | search_failed
 
 // How to get through the work safely. A work order is then the only list of moves that's printed.
 pub type Guidance = caution(List<Overload>) | work_order(List<Entry>, BackOut?)
@@ -70,7 +67,8 @@ pub fn Report.new(
   has_work_order: Bool = false,
   has_back_out: Bool = false,
 ) -> Report {
-  claim result.verdict == verdict_for(plan, searches) and result.limits == breaker
+  claim result.verdict == plan.verdict and result.limits == breaker
+  claim result.failures.is_empty() == not searched.any_failed(searches)
   claim (result.guidance is :work_order(_, _)) == has_work_order
   claim (result.guidance is :work_order(_, some(_))) == (has_work_order and has_back_out)
   claim if row.has_distinct_names(searches.map(search => search.rack))
@@ -87,22 +85,13 @@ pub fn Report.new(
     limits: breaker,
     before: Totals(current),
     after: Totals(plan.racks),
-    failures: failure_list(searches),
+    failures: searches.filter_map(search => failure_line(search)),
     guidance: if has_work_order {
       work_order_for(current, plan.racks, breaker.rating, has_back_out)
     } else {
       :caution(partway.overloads(current, plan.racks, breaker.rating))
     },
-    verdict: verdict_for(plan, searches),
-  }
-}
-
-fn verdict_for(plan: Plan, searches: [Searched]) -> Verdict {
-  match plan.verdict {
-    :within_limits => :within_limits
-    _ if searches.any(search => search.outcome is not :proposed(_)) => :search_failed
-    :impossible => :impossible
-    :gave_up => :gave_up
+    verdict: plan.verdict,
   }
 }
 
@@ -132,14 +121,14 @@ pub fn Report.text(self) -> Text {
     == @sections.flat_map(section => section.text(@guidance is :caution(_)).bytes)
       + "Row: rating {@limits.rating} A, balance limit {@limits.balance} A\n".bytes
       + load_table(@before, @after).bytes
-      + "\n{@failures}\n{@guidance.text()}{verdict_line(@verdict, @move_count())}\n".bytes
+      + "\n{failure_list(@failures)}\n{@guidance.text()}{@verdict_line()}\n".bytes
 
   var text = ""
   for section in @sections { text.add(section.text(@guidance is :caution(_))) }
 
   text.add("Row: rating {@limits.rating} A, balance limit {@limits.balance} A\n")
   text.add(load_table(@before, @after))
-  text.add("\n{@failures}\n{@guidance.text()}{verdict_line(@verdict, @move_count())}\n")
+  text.add("\n{failure_list(@failures)}\n{@guidance.text()}{@verdict_line()}\n")
   text
 }
 
@@ -188,23 +177,19 @@ fn load_line(title: Str, loads: Totals) -> List<Text> {
   [title, "{loads.a}", "{loads.b}", "{loads.c}", "{loads.spread()}"]
 }
 
-fn failure_list(searches: [Searched]) -> Text {
-  var lines = ""
-  for search in searches {
-    failure = failure_of(search.outcome) else continue
-    lines.add("  {row.printed(search.rack.name)} {failure}\n")
-  }
-
-  if lines.is_empty() { "Failed searches: none\n" } else { "Failed searches:\n{lines}" }
+fn failure_list(lines: [Text]) -> Text {
+  if lines.is_empty() { "Failed searches: none\n" } else { "Failed searches:\n" + lines.join("") }
 }
 
-fn failure_of(outcome: Outcome) -> Text? {
-  match outcome {
-    :proposed(_) => none
+fn failure_line(search: Searched) -> Text? {
+  failure: Text = match search.outcome {
+    :proposed(_) => return none
     :timed_out => "timed out"
     :crashed(crash) => "crashed ({crash})"
     :malformed(reason) => "returned a malformed plan ({reason.message})"
   }
+
+  "  {row.printed(search.rack.name)} {failure}\n"
 }
 
 fn Guidance.text(self) -> Text {
@@ -233,22 +218,26 @@ fn caution(overloads: [Overload]) -> Text {
     + "one.\n\n"
 }
 
-fn verdict_line(verdict: Verdict, count: Int) -> Text {
-  claim if verdict is :within_limits {
+fn Report.verdict_line(self) -> Text {
+  claim if @verdict is :within_limits {
     result.starts_with("OK:")
   } else {
     result.starts_with("NO PLAN:")
   }
 
-  claim result.starts_with("NO PLAN: no allowed wiring") == (verdict is :impossible)
+  claim result.starts_with("NO PLAN: no allowed wiring")
+    == (@verdict is :impossible and @failures.is_empty())
+  claim result.starts_with("NO PLAN: none was found, but a search failed")
+    == (@verdict is not :within_limits and not @failures.is_empty())
 
-  match verdict {
-    :within_limits => "OK: with {count_of(count)}, the row is within both limits."
-    :impossible => "NO PLAN: no allowed wiring meets both limits. Keep the current wiring."
-    :gave_up =>
+  // Another run may move a failed rack's servers, so only with no failures is the row to blame.
+  match (@verdict, @failures.is_empty()) {
+    (:within_limits, _) => "OK: with {count_of(@move_count())}, the row is within both limits."
+    (:impossible, true) => "NO PLAN: no allowed wiring meets both limits. Keep the current wiring."
+    (:gave_up, true) =>
       "NO PLAN: there are too many wirings to try them all, and none that was tried meets both "
         + "limits. Keep the current wiring."
-    :search_failed =>
+    (:impossible | :gave_up, false) =>
       "NO PLAN: none was found, but a search failed, so another run may find one. Keep the "
         + "current wiring."
   }

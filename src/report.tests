@@ -45,10 +45,17 @@ test "a rack's heading says what became of its plan" {
   expect summary(idle(rack), rack) == "no moves"
 }
 
+// The report's last line, when the plan moves nothing.
+fn last_line(searches: [Searched], verdict: Verdict, has_work_order: Bool = false) -> Text {
+  plan = Plan { verdict, racks: searches.map(search => search.rack) }
+  Report(searches, plan, breaker, has_work_order).text().lines().last() else panic("it has lines")
+}
+
 test "giving up is told apart from ruling every wiring out" {
-  expect verdict_line(:impossible, 0)
+  searches = [proposing("30A", ["B"])]
+  expect last_line(searches, :impossible)
     == "NO PLAN: no allowed wiring meets both limits. Keep the current wiring."
-  expect verdict_line(:gave_up, 0)
+  expect last_line(searches, :gave_up)
     == "NO PLAN: there are too many wirings to try them all, and none that was tried meets both "
       + "limits. Keep the current wiring."
 }
@@ -62,8 +69,7 @@ test "with no plan, a search that failed in any way is the reason given" {
     (:exited(0), "?"),
   )
   searches = [proposing("30A", ["B"]), Searched(rack_of(each("1A", "1A!")), status, output)]
-  plan = Plan { verdict: each(:impossible, :gave_up), racks: searches.map(search => search.rack) }
-  expect Report(searches, plan, breaker, has_work_order: each(false, true)).text().lines().last()
+  expect last_line(searches, each(:impossible, :gave_up), has_work_order: each(false, true))
     == "NO PLAN: none was found, but a search failed, so another run may find one. Keep the "
       + "current wiring."
 }
