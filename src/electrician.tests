@@ -4,6 +4,7 @@ import random
 import ./jobs { Job, Plugs }
 import ./model { loads_of, move_count, peak, spread, totals }
 import ./random_rows { Mix, random_server }
+import ./report { Listing }
 import ./row { Phase, Rack }
 import ./samples { reading, wiring_of }
 
@@ -126,12 +127,7 @@ fn Page.follow_step(edit self, title: Str, job: Job, start: [Rack], edit plugs: 
 }
 
 // Follows the work order from the top, if there is one, and returns the row that it leaves.
-fn Page.follow_work_order(
-  edit self,
-  before: [Rack],
-  rating: Int,
-  has_back_out: Bool,
-) -> List<Rack> {
+fn Page.follow_work_order(edit self, before: [Rack], rating: Int, listing: Listing) -> List<Rack> {
   if @next_after("Work order: do these steps in order.") is none { return copy before }
   job = Job { before, after: [], rating: reading(rating) }
   var plugs = jobs.plugs_of(before), stops = List<Plugs>()
@@ -143,7 +139,7 @@ fn Page.follow_work_order(
     before[at].rewired(plugs[at].map(phase => phase else panic("a server was left off")))
   })
 
-  if has_back_out { @follow_back_out(Job { ..job, after }, stops) }
+  if listing is :work_order_and_back_out { @follow_back_out(Job { ..job, after }, stops) }
   after
 }
 
@@ -173,9 +169,9 @@ pub fn carry_out(
   before: [Rack],
   rating: Int,
   balance: Int,
-  has_work_order: Bool = false,
-  has_back_out: Bool = false,
+  listing: Listing = :by_rack,
 ) -> Outcome {
+  has_work_order = listing is not :by_rack
   var page = Page { lines: report.lines().map(line => copy line) }, racks = copy before, moves = 0
 
   // A work order is done first, so that the tables above it can be checked against its result.
@@ -186,9 +182,7 @@ pub fn carry_out(
   }
 
   order_start = order.at
-  if has_work_order {
-    racks = order.follow_work_order(before, rating, has_back_out)
-  }
+  if has_work_order { racks = order.follow_work_order(before, rating, listing) }
 
   for position, edit rack in racks {
     found = before[position]

@@ -11,7 +11,7 @@ import ./last_resort
 import ./limits { Limits }
 import ./merge
 import ./protocol
-import ./report { Report }
+import ./report { Listing, Report }
 import ./row { Rack, Reading }
 import ./runner
 import ./search
@@ -41,6 +41,10 @@ Options is cli.Cli {
   timeout as "--timeout DURATION"
 }
 
+fn Options.listing(self) -> Listing {
+  if @back_out { :work_order_and_back_out } else if @work_order { :work_order } else { :by_rack }
+}
+
 // The report is true of the file's racks, and keeps every rule.
 spec fn is_true_of(report: Report, racks: [Rack], searches: [Searched], after: [Rack]) -> Bool {
   searches.map(search => search.rack) == racks
@@ -63,7 +67,7 @@ fn plan_row(file: cli.File, options: Options) -> u8 {
       and last inventory.parse(parsed) returned racks
       and parsed == text
       and last runner.search_all(_, _) returned searches
-      and last Report.new(_, plan, _, _, _) returned _
+      and last Report.new(_, plan, _, _) returned _
       and last Report.text(printed) returned laid_out
       and output == laid_out.bytes
       and printed.limits == Limits { rating: options.rating, balance: options.balance_limit }
@@ -97,9 +101,7 @@ fn plan_row(file: cli.File, options: Options) -> u8 {
 
   var plan = merge.merge(searches, breaker)
   if options.work_order { plan = fewest.improve(plan, searches, breaker) }
-  io.write_stdout(
-    Report(searches, plan, breaker, options.work_order, options.back_out).text()
-  ) catch e {
+  io.write_stdout(Report(searches, plan, breaker, options.listing()).text()) catch e {
     return io.report(3, "rebalance: the report is incomplete: {e}")
   }
 

@@ -205,11 +205,10 @@ test "a large server may trade places with a whole phase of small ones" with sce
   set_time_limit(120s)
   webs = each("1B ".repeat(16), "0.6B 0.75B 0.9B 0.97B 1.04B 1.1B 1.23B 1.4B ".repeat(2))
   racks = [rack_of("16A 8C! {webs}", "r1"), rack_of("8A!", "store")]
-  has_work_order = each(false, true)
+  (listing, option): (Listing, Str) = each((:by_rack, ""), (:work_order, " --work-order"))
   with_row(lines_for(racks), () => {
-    option = if has_work_order { " --work-order" } else { "" }
     run = run_command("plan row.csv --rating 20 --balance-limit 10{option}")
-    _ = electrician.carry_out(run.stdout, racks, 20_000, 10_000, has_work_order)
+    _ = electrician.carry_out(run.stdout, racks, 20_000, 10_000, listing)
     expect run.exit_code == 0
     expect run.stdout.ends_with("\nOK: with 17 moves, the row is within both limits.\n")
   })
@@ -288,8 +287,7 @@ fn work_order_for(racks: [Str], rating: Reading, balance: Reading) -> Text {
   var outline = ""
   with_row(lines_for(wired), () => {
     run = run_command("plan row.csv --rating {rating} --balance-limit {balance} --work-order")
-    outcome =
-      electrician.carry_out(run.stdout, wired, rating.units, balance.units, has_work_order: true)
+    outcome = electrician.carry_out(run.stdout, wired, rating.units, balance.units, :work_order)
     expect run.exit_code == if outcome.is_ok { 0 } else { 1 }
     (tables, some(rest)) = run.stdout.cut_text("Failed searches: none\n") else panic("none failed")
     outline =
@@ -505,12 +503,7 @@ fn added_by_back_out(racks: [Rack], rating: Reading, balance: Reading) -> Text {
     expect run.exit_code == plain.exit_code
     expect run.stdout.starts_with(above) and run.stdout.ends_with(verdict)
     _ = electrician.carry_out(
-      run.stdout,
-      racks,
-      rating.units,
-      balance.units,
-      has_work_order: true,
-      has_back_out: true,
+      run.stdout, racks, rating.units, balance.units, :work_order_and_back_out,
     )
     added = run.stdout[above.size..run.stdout.size - verdict.size]
   })

@@ -20,8 +20,19 @@ pub data Report {
   verdict: Verdict,
 }
 
+// How the report lists the moves: under each rack, or as a work order, which may have a back-out.
+pub type Listing = by_rack | work_order | work_order_and_back_out
+
 // How to get through the work safely. A work order is then the only list of moves that's printed.
 pub type Guidance = caution(List<Overload>) | work_order(List<Entry>, BackOut?)
+
+fn Guidance.listing(self) -> Listing {
+  match self {
+    :caution(_) => :by_rack
+    :work_order(_, none) => :work_order
+    :work_order(_, some(_)) => :work_order_and_back_out
+  }
+}
 
 // `rack` is the name as it's printed.
 pub data Section { rack: Text, summary: Text, moves: List<Move>, before: Totals, after: Totals }
@@ -64,13 +75,11 @@ pub fn Report.new(
   searches: [Searched],
   plan: Plan,
   breaker: Limits,
-  has_work_order: Bool = false,
-  has_back_out: Bool = false,
+  listing: Listing = :by_rack,
 ) -> Report {
   claim result.verdict == plan.verdict and result.limits == breaker
   claim result.failures.is_empty() == not searched.any_failed(searches)
-  claim (result.guidance is :work_order(_, _)) == has_work_order
-  claim (result.guidance is :work_order(_, some(_))) == (has_work_order and has_back_out)
+  claim result.guidance.listing() == listing
   claim if row.has_distinct_names(searches.map(search => search.rack))
       and plan.racks.size == searches.size
       and every at, search in searches { row.keeps_servers(search.rack, plan.racks[at]) } {
@@ -79,36 +88,35 @@ pub fn Report.new(
 
   current = searches.map(search => search.rack)
   Report {
-    sections: List.filled_by(searches.size, at => {
-      section_for(searches[at], plan.racks[at], has_work_order)
-    }),
+    sections: List.filled_by(
+      searches.size,
+      at => section_for(searches[at], plan.racks[at], listing),
+    ),
     limits: breaker,
     before: Totals(current),
     after: Totals(plan.racks),
     failures: searches.filter_map(search => failure_line(search)),
-    guidance: if has_work_order {
-      work_order_for(current, plan.racks, breaker.rating, has_back_out)
-    } else {
-      :caution(partway.overloads(current, plan.racks, breaker.rating))
-    },
+    guidance: guidance_for(current, plan.racks, breaker.rating, listing),
     verdict: plan.verdict,
   }
 }
 
-fn work_order_for(before: [Rack], after: [Rack], rating: Reading, has_back_out: Bool) -> Guidance {
+fn guidance_for(before: [Rack], after: [Rack], rating: Reading, listing: Listing) -> Guidance {
+  if listing is :by_rack { return :caution(partway.overloads(before, after, rating)) }
   entries = work_order.between(before, after, rating)
-  back_out = if has_back_out { some(work_order.back_out(entries, before, rating)) } else { none }
+  if listing is :work_order { return :work_order(entries, none) }
+  back_out = work_order.back_out(entries, before, rating)
   :work_order(entries, back_out)
 }
 
-fn section_for(search: Searched, after: Rack, has_work_order: Bool) -> Section {
+fn section_for(search: Searched, after: Rack, listing: Listing) -> Section {
   claim if row.has_distinct_servers(search.rack) and row.keeps_servers(search.rack, after) {
     result.describes(search.rack, after)
   }
 
   Section {
     rack: row.printed(search.rack.name),
-    summary: summary(search, after, is_brief: has_work_order),
+    summary: summary(search, after, listing),
     moves: moves.between(search.rack, after),
     before: Totals([search.rack]),
     after: Totals([after]),
@@ -118,13 +126,13 @@ fn section_for(search: Searched, after: Rack, has_work_order: Bool) -> Section {
 pub fn Report.text(self) -> Text {
   // Each rack's section is there once and in order, and the verdict counts the moves in them.
   claim result.bytes
-    == @sections.flat_map(section => section.text(@guidance is :caution(_)).bytes)
+    == @sections.flat_map(section => section.text(@guidance.listing()).bytes)
       + "Row: rating {@limits.rating} A, balance limit {@limits.balance} A\n".bytes
       + load_table(@before, @after).bytes
       + "\n{failure_list(@failures)}\n{@guidance.text()}{@verdict_line()}\n".bytes
 
   var text = ""
-  for section in @sections { text.add(section.text(@guidance is :caution(_))) }
+  for section in @sections { text.add(section.text(@guidance.listing())) }
 
   text.add("Row: rating {@limits.rating} A, balance limit {@limits.balance} A\n")
   text.add(load_table(@before, @after))
@@ -134,26 +142,27 @@ pub fn Report.text(self) -> Text {
 
 fn Report.move_count(self) -> Int { @sections.sum(section => section.moves.size) }
 
-fn Section.text(self, lists_moves: Bool) -> Text {
+fn Section.text(self, listing: Listing) -> Text {
   // Under the rack's name is a line for each of its moves, if they're listed, and then its loads.
   claim result.bytes
     == "Rack {@rack}: {@summary}\n".bytes
-      + (if lists_moves { @moves.flat_map(move => moves.line_for(move)) } else { [] })
+      + (if listing is :by_rack { @moves.flat_map(move => moves.line_for(move)) } else { [] })
       + load_table(@before, @after).bytes
       + ['\n']
 
   var text = "Rack {@rack}: {@summary}\n"
-  if lists_moves {
+  if listing is :by_rack {
     for move in @moves { text.add(move.line()) }
   }
 
   text + load_table(@before, @after) + "\n"
 }
 
-fn summary(search: Searched, after: Rack, is_brief: Bool = false) -> Text {
+// A work order isn't made from the racks' plans, so it doesn't say what became of them.
+fn summary(search: Searched, after: Rack, listing: Listing) -> Text {
   :proposed(plans) = search.outcome else return "no moves, as its search failed"
   count = search.rack.moves_to(after.wiring())
-  if is_brief or after.wiring() == plans[0] { return count_of(count) }
+  if listing is not :by_rack or after.wiring() == plans[0] { return count_of(count) }
   if count == 0 {
     return "no moves ({search.rack.moves_to(plans[0])} proposed, but left out)"
   }

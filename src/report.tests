@@ -40,15 +40,15 @@ test "the report has the moves, the loads, the failures and the verdict" {
 test "a rack's heading says what became of its plan" {
   rack = rack_of("1A 1A")
   search = proposing("1A 1A", ["AB", "CB"])
-  expect summary(search, rack) == "no moves (1 proposed, but left out)"
-  expect summary(search, rack_of("1C 1B")) == "2 moves (a fallback plan, to suit the row)"
-  expect summary(idle(rack), rack) == "no moves"
+  expect summary(search, rack, :by_rack) == "no moves (1 proposed, but left out)"
+  expect summary(search, rack_of("1C 1B"), :by_rack) == "2 moves (a fallback plan, to suit the row)"
+  expect summary(idle(rack), rack, :by_rack) == "no moves"
 }
 
 // The report's last line, when the plan moves nothing.
-fn last_line(searches: [Searched], verdict: Verdict, has_work_order: Bool = false) -> Text {
+fn last_line(searches: [Searched], verdict: Verdict, listing: Listing = :by_rack) -> Text {
   plan = Plan { verdict, racks: searches.map(search => search.rack) }
-  Report(searches, plan, breaker, has_work_order).text().lines().last() else panic("it has lines")
+  Report(searches, plan, breaker, listing).text().lines().last() else panic("it has lines")
 }
 
 test "giving up is told apart from ruling every wiring out" {
@@ -69,7 +69,7 @@ test "with no plan, a search that failed in any way is the reason given" {
     (:exited(0), "?"),
   )
   searches = [proposing("30A", ["B"]), Searched(rack_of(each("1A", "1A!")), status, output)]
-  expect last_line(searches, each(:impossible, :gave_up), has_work_order: each(false, true))
+  expect last_line(searches, each(:impossible, :gave_up), each(Listing.all))
     == "NO PLAN: none was found, but a search failed, so another run may find one. Keep the "
       + "current wiring."
 }
@@ -95,8 +95,8 @@ test "carrying out the printed moves gives the plan and the printed loads" (seed
   (rating, balance) = electrician.limits_for(edit rng, racks)
   limits = limits_of(rating, balance)
   plan = merge.merge(searches, limits)
-  (has_work_order, has_back_out) = each((false, false), (true, false), (true, true))
-  report = Report(searches, plan, limits, has_work_order, has_back_out).text()
-  expect electrician.carry_out(report, racks, rating, balance, has_work_order, has_back_out)
+  listing = each(Listing.all)
+  report = Report(searches, plan, limits, listing).text()
+  expect electrician.carry_out(report, racks, rating, balance, listing)
     == electrician.Outcome { racks: plan.racks, failed, is_ok: plan.verdict is :within_limits }
 }
