@@ -1,28 +1,10 @@
 // Reads the operator's file, which is CSV with a line for each server.
 import csv
 import unicode
+import ./refusal { Invalid, Problem }
 import ./row { Amps, Phase, Rack, Reading, Server }
 
 const columns: [Str] = ["rack", "server", "amps", "phase", "fixed"]
-
-pub data Invalid { line: Int, problem: Problem }
-
-pub table Problem | message: LogLine {
-  missing_column  | "the first line has to name the columns rack, server, amps, phase and fixed"
-  no_servers      | "there are no servers"
-  blank_name      | "the rack and the server each need a name"
-  bad_amps        | "amps has to be a number from 0 to 1000000, with at most 3 decimal places"
-  bad_phase       | "phase has to be A, B or C"
-  bad_fixed       | "fixed has to be yes or no"
-  repeated_server | "this rack already has a server of that name"
-  look_alike      | "a name differs from an earlier one only in ways that can't be seen"
-  rack_case       | "the rack's name differs from an earlier one only in case, or in case and in ways that can't be seen"
-  open_quote      | "a quote has to close before any line break, as each record is one line"
-}
-
-Invalid is Shown {
-  fn text(self) -> LogLine { "line {@line}: {@problem.message}" }
-}
 
 // One line of the file.
 data Entry { rack: Text, server: Server }
@@ -149,15 +131,17 @@ fn read_entries(text: Str) -> List<Entry> {
 fn split_cells(text: Str, line: Size) -> List<Text> {
   claim if succeeds { not text.has('\r') }
 
+  // A CR is refused wherever it is. Quotes come in pairs, even doubled ones, so after an odd number
+  // of them it's inside a quoted cell, where it's a line break as an LF would be.
   if text.find('\r') is some(at) {
     if text[..at].count("\"") % 2 == 1 { fail Invalid { line, problem: :open_quote } }
-    fail csv.ParseError { line, kind: :bare_cr }
+    fail Invalid { line, problem: :bad_csv(:bare_cr) }
   }
 
   var reader = csv.reader_with_blank_lines(text, ',')
   _ = reader.next() catch e {
     if e.kind is :unclosed_quote { fail Invalid { line, problem: :open_quote } }
-    fail csv.ParseError { line, kind: e.kind }
+    fail Invalid { line, problem: :bad_csv(e.kind) }
   }
 
   reader.row.map(cell => cell.trim())
@@ -169,7 +153,7 @@ fn read_header(text: Str, line: Size) -> List<Text> {
 
   header = split_cells(text, line).map(name => name.lower_ascii())
   named = header.filter(name => not name.is_empty())
-  if Set.of(named).size < named.size { fail csv.ParseError { line, kind: :duplicate_column } }
+  if Set.of(named).size < named.size { fail Invalid { line, problem: :bad_csv(:duplicate_column) } }
   if columns.any(column => not header.has(column)) {
     fail Invalid { line, problem: :missing_column }
   }
@@ -184,7 +168,7 @@ fn Record.new(header: [Text], text: Str, line: Size) -> Record {
   claim if succeeds { not text.has('\r') }
 
   cells = split_cells(text, line)
-  if cells.size != header.size { fail csv.ParseError { line, kind: :wrong_cell_count } }
+  if cells.size != header.size { fail Invalid { line, problem: :bad_csv(:wrong_cell_count) } }
   Record { header, cells, line }
 }
 

@@ -61,7 +61,10 @@ test "a file needs every column, and a server" {
   expect parse("") fails Invalid { problem: :missing_column, .. }
   expect parse("rack,server,amps,phase\nr1,db,1,A\n") fails Invalid { problem: :missing_column, .. }
   expect parse(header) fails Invalid { problem: :no_servers, .. }
-  expect parse("{header}r1,db,1,A\n") fails csv.ParseError { line: 2, kind: :wrong_cell_count }
+  expect parse("{header}r1,db,1,A\n") fails Invalid {
+    line: 2,
+    problem: :bad_csv(:wrong_cell_count),
+  }
 }
 
 test "a damaged file is read or refused, without a panic" (position: u16, byte: u8) {
@@ -192,7 +195,7 @@ test "a mistake in the CSV itself is reported with its line, counting empty ones
     ("{header}\nr1,\"19\" db,1,A,no", csv.ErrorKind.text_after_quote),
     ("{header}\nr1,db,1,A,no\rr1,web,1,A,no", csv.ErrorKind.bare_cr),
   )
-  expect parse(lines) fails csv.ParseError { line: 3, kind }
+  expect parse(lines) fails Invalid { line: 3, problem: :bad_csv(kind) }
 }
 
 // A cell as someone might type it, who doesn't know that quotes mean something in CSV.
@@ -292,7 +295,10 @@ test "names are accepted just when a person could read them and tell them apart"
   file = each(as_servers, as_racks)
   is_one_rack = file == as_racks and first.lower_ascii() == second.lower_ascii()
   if first == second or is_one_rack or first.is_empty() or second.is_empty() {
-    expect parse(file) fails Invalid { .. }
+    expect parse(file) fails Invalid {
+      problem: :blank_name | :repeated_server | :look_alike | :rack_case,
+      ..,
+    }
   } else {
     expect parse(file).sum(rack => rack.servers.size) == 2
   }
@@ -320,7 +326,11 @@ test "a rack's second spelling is refused at its first line, and another rack is
     lines.push("{spelling},s{line},5,A,no\n")
     if spelling.trim() != first.trim() {
       lines.push(lines[lines.size - 1].replace(",s", ",t"))
-      expect parse(header + lines.join("")) fails Invalid { line, .. }
+      expect parse(header + lines.join("")) fails Invalid {
+        line,
+        problem: :look_alike | :rack_case,
+      }
+
       return
     }
 
@@ -334,7 +344,11 @@ test "any letter's other case makes a second spelling of a rack, but another ser
     name = "{letter}"
     for other in [unicode.upper(name), unicode.lower(name), "{unicode.title_char(letter)}"] {
       if appearance(other) == appearance(name) { continue }
-      expect parse("{header}{name},a,5,A,no\n{other},b,5,A,no") fails Invalid { line: 3, .. }
+      expect parse("{header}{name},a,5,A,no\n{other},b,5,A,no") fails Invalid {
+        line: 3,
+        problem: :rack_case,
+      }
+
       expect parse("{header}r1,{name},5,A,no\nr1,{other},5,A,no")[0].servers.size == 2
     }
   }
