@@ -1,7 +1,7 @@
-// Reads the operator's file, which is CSV with a line for each server.
-import csv
-import unicode
-import ./refusal { Invalid, Problem }
+// Builds the row's racks from the operator's file, which is CSV with a line for each server.
+import ./names { Names, appearance, rack_key }
+import ./records { Record }
+import ./refusal { Invalid }
 import ./row { Amps, Phase, Rack, Reading, Server }
 
 const columns: [Str] = ["rack", "server", "amps", "phase", "fixed"]
@@ -102,114 +102,27 @@ fn read_entries(text: Str) -> List<Entry> {
   lines = text.lines()
   first = lines.find_where(line => not line.is_empty())
     else fail Invalid { line: 1, problem: :missing_column }
-  header = read_header(lines[first], first + 1)
+  header = records.read_header(lines[first], first + 1, columns)
 
-  var entries = List<Entry>(), names = Names {}
+  var entries = List<Entry>(), used = Names()
   for at in first + 1..lines.size {
     invariant entries.size == lines[..at].count(line => not line.is_empty()) - 1
     invariant every line in lines[..at] { not line.has('\r') }
-    invariant are_distinct(entries) and every entry in entries { names.has(entry) }
+    invariant are_distinct(entries)
+      and every entry in entries { used.has(entry.rack, entry.server.name) }
 
     if lines[at].is_empty() { continue }
     record = Record(header, lines[at], at + 1)
     rack = record.cell("rack")
     server = parse_server(record)
-    if appearance(rack).is_empty() or appearance(server.name).is_empty() {
-      fail record.invalid(:blank_name)
-    }
+    if names.is_blank(rack) or names.is_blank(server.name) { fail record.invalid(:blank_name) }
 
-    if names.add(rack, server.name) is some(problem) { fail record.invalid(problem) }
+    if used.add(rack, server.name) is some(problem) { fail record.invalid(problem) }
     entries.push(Entry { rack, server })
   }
 
   if entries.is_empty() { fail Invalid { line: first + 1, problem: :no_servers } }
   entries
-}
-
-// CSV lets a quoted cell have line breaks, but two stray quotes, such as ditto marks, would then
-// hide the servers between them. So each line is read by itself.
-fn split_cells(text: Str, line: Size) -> List<Text> {
-  claim if succeeds { not text.has('\r') }
-
-  // A CR is refused wherever it is. Quotes come in pairs, even doubled ones, so after an odd number
-  // of them it's inside a quoted cell, where it's a line break as an LF would be.
-  if text.find('\r') is some(at) {
-    if text[..at].count("\"") % 2 == 1 { fail Invalid { line, problem: :open_quote } }
-    fail Invalid { line, problem: :bad_csv(:bare_cr) }
-  }
-
-  var reader = csv.reader_with_blank_lines(text, ',')
-  _ = reader.next() catch e {
-    if e.kind is :unclosed_quote { fail Invalid { line, problem: :open_quote } }
-    fail Invalid { line, problem: :bad_csv(e.kind) }
-  }
-
-  reader.row.map(cell => cell.trim())
-}
-
-// Returns the columns' names.
-fn read_header(text: Str, line: Size) -> List<Text> {
-  claim if succeeds { not text.has('\r') }
-
-  header = split_cells(text, line).map(name => name.lower_ascii())
-  named = header.filter(name => not name.is_empty())
-  if Set.of(named).size < named.size { fail Invalid { line, problem: :bad_csv(:duplicate_column) } }
-  if columns.any(column => not header.has(column)) {
-    fail Invalid { line, problem: :missing_column }
-  }
-
-  header
-}
-
-// A server's line, with a cell for each column of the header.
-type Record { header: [Text], cells: List<Text>, line: Size }
-
-fn Record.new(header: [Text], text: Str, line: Size) -> Record {
-  claim if succeeds { not text.has('\r') }
-
-  cells = split_cells(text, line)
-  if cells.size != header.size { fail Invalid { line, problem: :bad_csv(:wrong_cell_count) } }
-  Record { header, cells, line }
-}
-
-fn Record.cell(self, column: Str) -> Text {
-  @cells[@header.find(column) else panic("the header has every column")]
-}
-
-fn Record.invalid(self, problem: Problem) -> Invalid { Invalid { line: @line, problem } }
-
-// What a person sees of a text, which leaves out invisible characters, the kind and number of
-// spaces, and how an accent is encoded.
-fn appearance(text: Str) -> Text {
-  visible = unicode.split_where(text, char => unicode.is_default_ignorable(char)).join("")
-  unicode.nfc(unicode.words(visible).join(" "))
-}
-
-// All the spellings of a rack's name have the same key, in any case. Turkish pairs ı with I and i
-// with İ, so those four count as one letter.
-fn rack_key(printed: Str) -> Text {
-  unicode.name_key(unicode.upper(appearance(printed))).replace("i\u{307}", "i")
-}
-
-// The names that the file has used so far, a rack's under its key, and a server's under the way
-// that it looks.
-type Names { racks: Map<Text, Text> = Map(), servers: Map<(Text, Text), Text> = Map() }
-
-spec fn Names.has(self, entry: Entry) -> Bool {
-  @racks.get(rack_key(row.printed(entry.rack))) == entry.rack
-    and @servers.has((entry.rack, appearance(row.printed(entry.server.name))))
-}
-
-// The electrician finds a server by its printed names, so those mustn't fit any other.
-fn Names.add(edit self, rack: Str, server: Str) -> Problem? {
-  first = @racks.get_or_insert(rack_key(row.printed(rack)), rack)
-  if first != rack {
-    looks_alike = appearance(row.printed(first)) == appearance(row.printed(rack))
-    return if looks_alike { :look_alike } else { :rack_case }
-  }
-
-  earlier = try @servers.put((rack, appearance(row.printed(server))), server)
-  if earlier == server { :repeated_server } else { :look_alike }
 }
 
 fn parse_server(record: Record) -> Server {

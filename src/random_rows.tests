@@ -24,6 +24,10 @@ fn happens(edit rng: random.Rng, odds: Odds) -> Bool {
   odds is some(times) and rng.below(times) == 0
 }
 
+pub fn any_of(edit rng: random.Rng, choices: [Str]) -> Text {
+  rng.choice(choices) else panic("there are choices")
+}
+
 pub fn random_server(edit rng: random.Rng, name: Str, mix: Mix) -> Server {
   steps = if happens(edit rng, mix.off) { 0 } else { rng.between(mix.least, mix.most) }
   phase = Phase.all[rng.below(3)]

@@ -1,9 +1,11 @@
-// Short ways for the tests to write racks, searches and limits.
+// Short ways for the tests to write files, racks, searches and limits.
 import exec
 import ./limits { Limits }
 import ./protocol
 import ./row { Amps, Phase, Rack, Reading, Server, Wiring }
 import ./searched { Searched }
+
+pub const header = "rack,server,amps,phase,fixed\n"
 
 pub fn reading(milliamps: Int) -> Reading { Reading(Amps.units(milliamps)) }
 
