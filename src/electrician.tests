@@ -1,7 +1,7 @@
 // Reads a printed report and carries it out, as an electrician would. It shares no code with the
 // report, and expects every line to be true of the row in front of it.
 import random
-import ./jobs { Job, Plugs }
+import ./safe_steps { Job, Plugs }
 import ./model { loads_of, move_count, peak, spread, totals }
 import ./random_rows { Mix, random_server }
 import ./report { Listing }
@@ -130,7 +130,7 @@ fn Page.follow_step(edit self, title: Str, job: Job, start: [Rack], edit plugs: 
 fn Page.follow_work_order(edit self, before: [Rack], rating: Int, listing: Listing) -> List<Rack> {
   if @next_after("Work order: do these steps in order.") is none { return copy before }
   job = Job { before, after: [], rating: reading(rating) }
-  var plugs = jobs.plugs_of(before), stops = List<Plugs>()
+  var plugs = safe_steps.plugs_of(before), stops = List<Plugs>()
   while @follow_step("Step {stops.size + 1}", job, before, edit plugs) { stops.push(plugs) }
 
   expect not stops.is_empty()
@@ -155,7 +155,7 @@ fn Page.follow_back_out(edit self, job: Job, stops: [Plugs]) {
         expect rest.follow_step("Undo step {number}", job, job.after, edit plugs)
       }
 
-      expect plugs == jobs.plugs_of(job.before)
+      expect plugs == safe_steps.plugs_of(job.before)
       @at += 3
     }
   }

@@ -1,5 +1,5 @@
 import random
-import ./jobs { Job }
+import ./safe_steps { Job }
 import ./model { allowed_racks, fits, is_allowed, loads_of, peak, spread }
 import ./random_rows { Mix, random_row }
 import ./row { Phase, Reading, Server }

@@ -1,5 +1,5 @@
 import random
-import ./jobs { Job, job_of, outline, random_job }
+import ./safe_steps { Job, job_of, outline, random_job }
 
 fn sequence_for(job: Job, max_waits: Int = 1000) -> Sequence? {
   var meter = Meter(job.before, job.rating)

@@ -1,5 +1,5 @@
 import random
-import ./jobs { Job, job_of, outline, random_job }
+import ./safe_steps { Job, job_of, outline, random_job }
 import ./rewiring
 import ./sequence { Sequence }
 

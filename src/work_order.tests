@@ -1,5 +1,5 @@
 import random
-import ./jobs { Job, job_of, random_job }
+import ./safe_steps { Job, job_of, random_job }
 import ./model { loads_of, peak }
 import ./samples { reading }
 import ./steps { Action }
@@ -96,7 +96,7 @@ test "a back-out is safe from any step, unless the row was over the rating" (see
   expect (found is :would_overload) == (heaviest > job.rating)
   :undos(undos) = found else return
 
-  var stopped = jobs.plugs_of(job.before)
+  var stopped = safe_steps.plugs_of(job.before)
   for last, step in steps_for(job) {
     expect do_step(job, edit stopped, step)
     var plugs = copy stopped
@@ -105,12 +105,12 @@ test "a back-out is safe from any step, unless the row was over the rating" (see
       expect Phase.all.all(phase => undo.then.at(phase).units == job.row_load(plugs, phase))
     }
 
-    expect plugs == jobs.plugs_of(job.before)
+    expect plugs == safe_steps.plugs_of(job.before)
   }
 }
 
 // Returns whether the server was where the step takes it to be, and the step was safe.
-fn do_step(job: Job, edit plugs: jobs.Plugs, step: Step) -> Bool {
+fn do_step(job: Job, edit plugs: safe_steps.Plugs, step: Step) -> Bool {
   Change { rack, server, from, to, .. } = step.change
   plugs[rack][server] == (if step.action is :plug { none } else { some(from) })
     and job.put(edit plugs, rack, server, if step.action is :unplug { none } else { some(to) })

@@ -1,5 +1,5 @@
-// Rewiring jobs for the tests, and a slow model of the ticket's safe steps. It adds up every load
-// afresh, and shares no code with the program.
+// A slow model of which steps of a work order are safe, and electricians' jobs to try it on. It
+// adds up every load afresh, and shares no code with the program.
 import random
 import ./model { loads_of, peak }
 import ./random_rows { Mix, random_rack }
@@ -84,7 +84,7 @@ pub fn Job.is_done_by(self, steps: [Step]) -> Bool {
   plugs == plugs_of(@after)
 }
 
-// The ticket's rule for short waits.
+// No server could be unplugged one move later, or plugged in one move sooner, and still be safe.
 pub fn Job.has_short_waits(self, steps: [Step]) -> Bool {
   for at in 1..steps.size {
     if (steps[at - 1].action, steps[at].action) is not ((:unplug, :move) | (:move, :plug)) {
