@@ -28,15 +28,30 @@ lopsided_row() {
   }' > row.csv
 }
 
-# check_plan RACKS RATING BALANCE_LIMIT [may_widen [--work-order]]
+# swaps_row: each of 500 racks needs a swap, in which a server waits. Phase A starts at 2,000 A.
+swaps_row() {
+  {
+    echo rack,server,amps,phase,fixed
+    seq 500 | sed 's/.*/r&,a,3,A,no\nr&,b,2,B,no\nr&,c,3,C,yes/'
+    echo store,array,500,A,yes
+  } > row.csv
+}
+
+# check_plan RACKS RATING BALANCE_LIMIT [may_widen [OPTIONS]]
 # A rack's spread may only widen in a work order, or in a row that needs the last resort.
 check_plan() {
   "$PROGRAM" plan row.csv --rating "$2" --balance-limit "$3" --timeout 1m ${5:-} > out 2> log
   grep -qx 'Failed searches: none' out
+  follow_report "$@"
+}
 
-  # A work order's steps are done first, and the tables are then checked against what they leave.
+# follow_report RACKS RATING BALANCE_LIMIT [may_widen]: carries out the report in `out` on row.csv.
+# A work order's steps are done first, then the tables are checked against what they leave, and then
+# any back-out is followed.
+follow_report() {
   sed -n '/^Work order/,/^$/p' out > steps
-  sed '/^Work order/,/^$/d' out > tables
+  sed -n '/^Back-out:/,/^$/p' out > undos
+  sed -e '/^Work order/,/^$/d' -e '/^Back-out:/,/^$/d' out > tables
 
   awk -F '[ ,:]+' -v racks="$1" -v rating="$2" -v limit="$3" -v may_widen="${4:-}" '
     function refuse(why) { print why; exit 1 }
@@ -68,19 +83,30 @@ check_plan() {
       for (of in places) { before[of] = loads(of); old_peak[of] = peak(of); old_spread[of] = spread(of) }
     }
     $1 == "Rack" { place = $2 }
-    $1 == "Step" { place = $4 }
     $1 == "Row" { place = "row" }
-    $2 == "move" || $2 == "unplug" {
-      if (fixed[place, $3] != "no" || phase[place, $3] != $8) refuse("a bad move: " $0)
-      phase[place, $3] = "off"; off++
-      add(place, $8, -draw[place, $3])
-    }
-    $2 == "move" || $2 == "plug" {
-      if (phase[place, $3] != "off") refuse("a bad plug: " $0)
-      phase[place, $3] = "moved"; off--
-      add(place, $NF, draw[place, $3])
-      is_safe = load["row", $NF] <= rating * 1000 && load[place, $NF] <= old_peak[place]
-      if (FILENAME == "steps" && !is_safe) refuse("an unsafe step: " $0)
+    $1 == "Step" { place = $4; done++ }
+    $1 == "Back-out" { has_back_out = 1 }
+    $1 == "Undo" { place = $5; if ($3 != done) refuse("out of order: " $0) }
+    $2 == "move" || $2 == "unplug" || $2 == "plug" {
+      server = place SUBSEP $3
+      from = $2 == "plug" ? "off" : $8
+      to = $2 == "unplug" ? "off" : $NF
+      if (fixed[server] != "no" || phase[server] != from) refuse("a bad step: " $0)
+      phase[server] = to
+      add(place, from, -draw[server])
+      add(place, to, draw[server])
+      off += (to == "off") - (from == "off")
+
+      is_safe = load["row", to] <= rating * 1000 && load[place, to] <= old_peak[place]
+      if (FILENAME != "tables" && to != "off" && !is_safe) refuse("an unsafe step: " $0)
+
+      # Each undo has to put its server back as its step found it, so that any can be the first.
+      if (FILENAME == "undos") {
+        if (found[done--] != server SUBSEP to) refuse("a bad undo: " $0)
+      } else {
+        if (to != "off" && moved[server]++) refuse("a second move: " $0)
+        found[done] = server SUBSEP from
+      }
     }
     $2 == "row" && index(loads("row"), $5 " " $7 " " $9 " ") != 1 { refuse("wrong loads:" $0) }
     $2 == "before" { expect_line(before[place]) }
@@ -93,12 +119,15 @@ check_plan() {
       }
       tables++
     }
-    END {
+    $2 == "after" && place == "row" {
       if (off) refuse("a server is left unplugged")
-      if (tables != racks + 1) refuse("the report has " tables " tables of loads")
       if (peak("row") > rating * 1000) refuse("a phase is over the rating")
       if (spread("row") > limit * 1000) refuse("the row is out of balance")
-    }' row.csv steps tables
+    }
+    END {
+      if (tables != racks + 1 || !seen["row"]) refuse("the report has " tables " tables of loads")
+      if (has_back_out && done) refuse("the work is not undone")
+    }' row.csv steps tables undos
 }
 
 # check_work_order RACKS RATING BALANCE_LIMIT MOST_MOVES

@@ -17,10 +17,5 @@ check_work_order 11 200 13 17
 plain_row 2000 4
 check_work_order 2000 7000 1 950
 
-# Only a swap in every rack will do, and none has room for it.
-{
-  echo rack,server,amps,phase,fixed
-  seq 500 | sed 's/.*/r&,a,3,A,no\nr&,b,2,B,no\nr&,c,3,C,yes/'
-  echo store,array,500,A,yes
-} > row.csv
+swaps_row
 check_work_order 501 1500 0 1000
