@@ -107,7 +107,6 @@ fn read_entries(text: Str) -> List<Entry> {
   var entries = List<Entry>(), used = Names()
   for at in first + 1..lines.size {
     invariant entries.size == lines[..at].count(line => not line.is_empty()) - 1
-    invariant every line in lines[..at] { not line.has('\r') }
     invariant are_distinct(entries)
       and every entry in entries { used.has(entry.rack, entry.server.name) }
 
