@@ -47,6 +47,9 @@ spec fn add_up_to(racks: [Rack], totals: Totals) -> Bool {
     and totals.spread().units == max((a - b).abs(), max((b - c).abs(), (c - a).abs()))
 }
 
+// The loads and the spread that go into a table are right for any racks.
+pub proof fn totals_are_right(racks: [Rack]) { claim add_up_to(racks, Totals(racks)) }
+
 spec fn Section.describes(self, before: Rack, after: Rack) -> Bool {
   @rack == row.printed(before.name)
     and moves.lead(@moves, before, after)
